@@ -1,0 +1,110 @@
+// IEEE 754 bit patterns in single and double precision. They're held as integers, so the machine's
+// own floating point can't round one or change a NaN.
+
+pub table Precision | exponent_bits: Size | fraction_bits: Size {
+  single            | 8                   | 23
+  double            | 11                  | 52
+}
+
+pub fn Precision.width(self) -> Size { 1 + @exponent_bits + @fraction_bits }
+
+// The exponent field of infinities and NaNs, which is all ones.
+pub fn Precision.special_exponent(self) -> Size { (1 << @exponent_bits) - 1 }
+
+// The 1 that a normal number has above its fraction, and doesn't store.
+pub fn Precision.hidden_bit(self) -> Size { 1 << @fraction_bits }
+
+// The fraction's top bit, which makes a NaN quiet.
+pub fn Precision.quiet_bit(self) -> Size { @hidden_bit() / 2 }
+
+pub type Field = sign | exponent | fraction
+
+// Bits are numbered from 0, which is the lowest bit of the fraction.
+pub fn Precision.field_at(self, bit: Size) -> Field {
+  require bit < @width()
+
+  if bit < @fraction_bits { :fraction } else if bit < @width() - 1 { :exponent } else { :sign }
+}
+
+// `exponent` and `fraction` are the fields as they're stored.
+pub data Float { precision: Precision, is_negative: Bool, exponent: Size, fraction: Size }
+  where exponent <= precision.special_exponent() and fraction < precision.hidden_bit()
+
+pub type Kind = zero | subnormal | normal | infinity | quiet_nan | signaling_nan
+
+pub fn Float.from_bits(precision: Precision, bits: u64) -> Float {
+  require precision == :double or bits <= 0xffff_ffff
+  claim result.precision == precision and result.bits() == bits
+
+  Float {
+    precision,
+    is_negative: (bits >> (precision.width() - 1)) == 1,
+    exponent: Int(bits >> precision.fraction_bits) & precision.special_exponent(),
+    fraction: Int(bits & u64(precision.hidden_bit() - 1)),
+  }
+}
+
+pub fn Float.bits(self) -> u64 {
+  sign: u64 = if @is_negative { 1 << (@precision.width() - 1) } else { 0 }
+  sign | (u64(@exponent) << @precision.fraction_bits) | u64(@fraction)
+}
+
+pub fn Float.has_bit(self, bit: Size) -> Bool {
+  require bit < @precision.width()
+
+  ((@bits() >> bit) & 1) == 1
+}
+
+pub fn Float.flipped(self, bit: Size) -> Float {
+  require bit < @precision.width()
+  claim result.precision == @precision and (result.bits() ^ @bits()) == u64(1) << bit
+
+  Float.from_bits(@precision, @bits() ^ (u64(1) << bit))
+}
+
+pub fn Float.kind(self) -> Kind {
+  claim result == kind_of_bits(@precision, @bits())
+
+  if @exponent == 0 {
+    return if @fraction == 0 { :zero } else { :subnormal }
+  }
+
+  if @exponent < @precision.special_exponent() { return :normal }
+  if @fraction == 0 { return :infinity }
+  if @fraction >= @precision.quiet_bit() { :quiet_nan } else { :signaling_nan }
+}
+
+// The ranges of patterns that IEEE 754 gives each kind.
+spec fn kind_of_bits(precision: Precision, bits: u64) -> Kind {
+  match precision {
+    :single => match bits & 0x7fff_ffff {
+      0 => :zero
+      1..=0x007f_ffff => :subnormal
+      0x0080_0000..=0x7f7f_ffff => :normal
+      0x7f80_0000 => :infinity
+      0x7f80_0001..=0x7fbf_ffff => :signaling_nan
+      else => :quiet_nan
+    }
+    :double => match bits & 0x7fff_ffff_ffff_ffff {
+      0 => :zero
+      1..=0x000f_ffff_ffff_ffff => :subnormal
+      0x0010_0000_0000_0000..=0x7fef_ffff_ffff_ffff => :normal
+      0x7ff0_0000_0000_0000 => :infinity
+      0x7ff0_0000_0000_0001..=0x7ff7_ffff_ffff_ffff => :signaling_nan
+      else => :quiet_nan
+    }
+  }
+}
+
+pub fn Float.name(self) -> Text {
+  sign = if @is_negative { "negative" } else { "positive" }
+  sign_bit = if @is_negative { "set" } else { "clear" }
+  match @kind() {
+    :zero => "{sign} zero"
+    :subnormal => "{sign} subnormal number"
+    :normal => "{sign} normal number"
+    :infinity => "{sign} infinity"
+    :quiet_nan => "quiet NaN, sign bit {sign_bit}"
+    :signaling_nan => "signaling NaN, sign bit {sign_bit}"
+  }
+}
