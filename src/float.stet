@@ -1,5 +1,6 @@
 // IEEE 754 bit patterns in single and double precision. They're held as integers, so the machine's
 // own floating point can't round one or change a NaN.
+import big { power }
 
 pub table Precision | exponent_bits: Size | fraction_bits: Size {
   single            | 8                   | 23
@@ -96,6 +97,10 @@ spec fn kind_of_bits(precision: Precision, bits: u64) -> Kind {
   }
 }
 
+pub fn Float.is_nan(self) -> Bool { @kind() is :quiet_nan | :signaling_nan }
+
+pub fn Float.is_finite(self) -> Bool { @kind() is :zero | :subnormal | :normal }
+
 pub fn Float.name(self) -> Text {
   sign = if @is_negative { "negative" } else { "positive" }
   sign_bit = if @is_negative { "set" } else { "clear" }
@@ -106,5 +111,32 @@ pub fn Float.name(self) -> Text {
     :infinity => "{sign} infinity"
     :quiet_nan => "quiet NaN, sign bit {sign_bit}"
     :signaling_nan => "signaling NaN, sign bit {sign_bit}"
+  }
+}
+
+// What a pattern means: its distance from zero, counted in its precision's smallest subnormals.
+// This puts infinity one ordinary gap beyond the largest finite number, where IEEE 754's rule for
+// rounding puts it. It means nothing for a NaN.
+pub spec fn Float.units(self) -> Int {
+  if @exponent == 0 { return @fraction }
+  (@precision.hidden_bit() + @fraction) * power(2, @exponent - 1)
+}
+
+pub spec fn Float.signed_units(self) -> Int {
+  if @is_negative { -@units() } else { @units() }
+}
+
+// Numbers are in the same order as their patterns.
+pub proof fn units_grow(low: Float, high: Float) {
+  require low.precision == high.precision
+  claim if (low.exponent, low.fraction) < (high.exponent, high.fraction) {
+    low.units() < high.units()
+  }
+
+  hidden = low.precision.hidden_bit()
+  if low.exponent < high.exponent {
+    big.power_of_two_is_monotonic(low.exponent, high.exponent - 1)
+    prove low.units() < hidden * power(2, low.exponent)
+    prove hidden * power(2, high.exponent - 1) <= high.units()
   }
 }
