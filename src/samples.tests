@@ -1,5 +1,8 @@
-// Short ways for tests to write a pattern.
+// Short ways for tests to write a pattern or a number.
+import ./decimals { BigDecimal }
 import ./float { Float }
 
 pub fn single(bits: u32) -> Float { Float.from_bits(:single, bits) }
 pub fn double(bits: u64) -> Float { Float.from_bits(:double, bits) }
+
+pub fn number(text: Str) -> BigDecimal { decimals.parse(text) else panic("it isn't a number") }

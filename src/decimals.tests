@@ -1,0 +1,69 @@
+import ./samples { number }
+
+test "a number is read in any of its usual forms, and written plainly" {
+  (typed, written) = each(
+    ("0.1", "0.1"),
+    ("+12", "12"),
+    ("-.5", "-0.5"),
+    ("5.", "5"),
+    ("007.2500", "7.25"),
+    ("1200", "1200"),
+    ("6.02E+23", "602000000000000000000000"),
+    ("1234e-2", "12.34"),
+    ("1.5e-3", "0.0015"),
+    ("0e99", "0"),
+    ("-0.00", "-0"),
+  )
+  expect number(typed).in_full() == written
+}
+
+test "anything else is refused" {
+  text = each(
+    "",
+    ".",
+    "-",
+    "e5",
+    "1e",
+    "1e+",
+    "--1",
+    "-+1",
+    "+-1",
+    "1.-2",
+    "1.2.3",
+    "1e2.5",
+    "1e2e3",
+    "1 2",
+    "1,000",
+    "1_000",
+    "0x10",
+    "١",
+    "1e--2",
+  )
+  expect parse(text) is none
+}
+
+test "a number that's far out of any float's range keeps its exponent" {
+  expect number("1e2001").in_full() == "1" + "0".repeat(2001)
+  expect number("1e2002").in_full() == "1e2002"
+  expect number("1e-2000").in_full() == "0." + "0".repeat(1999) + "1"
+  expect number("-12.50e-99999999999999999999").in_full() == "-1.25e-99999999999999999998"
+}
+
+test "there's no limit on the digits" {
+  long = "1." + "23".repeat(5_000)
+  expect number(long).in_full() == long
+}
+
+test "a brief number is cut off and says so" {
+  expect number("0.00199999").in_brief(4) == "1.999…e-3"
+  expect number("-1999").in_brief(4) == "-1.999e3"
+  expect number("500").in_brief(4) == "5e2"
+}
+
+test "what's written is the same number" (digits: u64, exponent: i8) {
+  written = number(number("{digits}e{exponent}").in_full())
+  places = 0 - (written.exponent.to_int() else panic("the exponent is small"))
+  ten = Nat.from_u64(10)
+  expect written.digits.mul(ten.pow(200 - places))
+    == Nat.from_u64(digits).mul(ten.pow(200 + Int(exponent)))
+}
