@@ -18,6 +18,17 @@ pub fn Precision.hidden_bit(self) -> Size { 1 << @fraction_bits }
 // The fraction's top bit, which makes a NaN quiet.
 pub fn Precision.quiet_bit(self) -> Size { @hidden_bit() / 2 }
 
+// What's subtracted from the exponent field to give a normal number's power of two.
+pub fn Precision.bias(self) -> Size { @special_exponent() / 2 }
+
+// The smallest subnormal, which is the unit that every value is a multiple of, is 1 in this binary
+// place after the point.
+pub fn Precision.binary_places(self) -> Size {
+  claim result == if self == :single { 149 } else { 1074 }
+
+  @bias() - 1 + @fraction_bits
+}
+
 pub type Field = sign | exponent | fraction
 
 // Bits are numbered from 0, which is the lowest bit of the fraction.
@@ -113,6 +124,14 @@ pub fn Float.name(self) -> Text {
     :signaling_nan => "signaling NaN, sign bit {sign_bit}"
   }
 }
+
+// The fraction with its hidden bit, which zeros and subnormals don't have.
+pub fn Float.significand(self) -> Size {
+  if @exponent == 0 { @fraction } else { @precision.hidden_bit() + @fraction }
+}
+
+// The fraction's lowest bit is worth 2^scale of the precision's smallest subnormals.
+pub fn Float.scale(self) -> Size { max(@exponent, 1) - 1 }
 
 // What a pattern means: its distance from zero, counted in its precision's smallest subnormals.
 // This puts infinity one ordinary gap beyond the largest finite number, where IEEE 754's rule for
