@@ -44,6 +44,14 @@ pub data Float { precision: Precision, is_negative: Bool, exponent: Size, fracti
 
 pub type Kind = zero | subnormal | normal | infinity | quiet_nan | signaling_nan
 
+pub fn Float.zero(precision: Precision, is_negative: Bool) -> Float {
+  Float { precision, is_negative, exponent: 0, fraction: 0 }
+}
+
+pub fn Float.infinity(precision: Precision, is_negative: Bool) -> Float {
+  Float { precision, is_negative, exponent: precision.special_exponent(), fraction: 0 }
+}
+
 pub fn Float.from_bits(precision: Precision, bits: u64) -> Float {
   require precision == :double or bits <= 0xffff_ffff
   claim result.precision == precision and result.bits() == bits
