@@ -1,14 +1,26 @@
 // Finds the float that a decimal number lands on, in exact integer arithmetic.
-import big { Nat }
+import big { Integer, Nat, is_rounded_quotient, power }
 import ./decimals { BigDecimal }
-import ./float { Float, Precision }
+import ./float { Float, Precision, units_grow }
+
+part rounding_proofs
 
 // Rounds to the nearest value, with ties to even. As in IEEE 754, a number lands on infinity if it
 // would round to a value beyond the largest finite one.
 pub fn nearest(number: BigDecimal, precision: Precision) -> Float {
+  claim result.precision == precision and result.is_negative == number.is_negative
+  claim is_nearest(result, numerator_of(number, precision), denominator_of(number))
+
   // These two are settled first, since an exponent such as 1e999999999's is too large to expand.
-  if is_far_too_small(number, precision) { return Float.zero(precision, number.is_negative) }
-  if is_far_too_large(number, precision) { return Float.infinity(precision, number.is_negative) }
+  if is_far_too_small(number, precision) {
+    proof tiny_lands_on_zero(number, precision)
+    return Float.zero(precision, number.is_negative)
+  }
+
+  if is_far_too_large(number, precision) {
+    proof huge_lands_on_infinity(number, precision)
+    return Float.infinity(precision, number.is_negative)
+  }
 
   exponent = number.exponent.to_int() else panic("an exponent that's in range fits in an Int")
   ten = Nat.from_u64(10)
@@ -17,15 +29,40 @@ pub fn nearest(number: BigDecimal, precision: Precision) -> Float {
   nearest_to_ratio(numerator, denominator, precision, number.is_negative)
 }
 
+// A number's distance from zero, in the precision's smallest subnormals, is the ratio of these two.
+// A power whose exponent is negative counts as 1.
+spec fn numerator_of(number: BigDecimal, precision: Precision) -> Int {
+  number.digits.value() * power(10, number.exponent.value()) * power(2, precision.binary_places())
+}
+
+spec fn denominator_of(number: BigDecimal) -> Int { power(10, -number.exponent.value()) }
+
+// Whether no float's magnitude is nearer to the ratio, and `chosen` is even if another is as near.
+spec fn is_nearest(chosen: Float, numerator: Int, denominator: Int) -> Bool {
+  not chosen.is_nan() and every other: Float {
+    if other.precision == chosen.precision and not other.is_nan() {
+      wins(chosen.units(), chosen.fraction % 2 == 0, other.units(), numerator, denominator)
+    }
+  }
+}
+
+spec fn wins(chosen: Int, is_even: Bool, other: Int, numerator: Int, denominator: Int) -> Bool {
+  chosen_miss = distance(chosen * denominator, numerator)
+  other_miss = distance(other * denominator, numerator)
+  chosen == other or chosen_miss < other_miss or (chosen_miss == other_miss and is_even)
+}
+
+spec fn distance(a: Int, b: Int) -> Int { max(a - b, b - a) }
+
 // Returns true only for a number under half the smallest subnormal. Like the next test, it's rough,
 // and counts a power of ten as just a power of two.
 fn is_far_too_small(number: BigDecimal, precision: Precision) -> Bool {
-  number.digits.is_zero()
-    or number.exponent.add_int(number.digits.bit_length() + precision.binary_places()).sign() < 0
+  limit = Integer.from_int(-(number.digits.bit_length() + precision.binary_places()))
+  number.digits.is_zero() or number.exponent.compare(limit) < 0
 }
 
 fn is_far_too_large(number: BigDecimal, precision: Precision) -> Bool {
-  not number.digits.is_zero() and number.exponent.sub_int(precision.bias()).sign() > 0
+  not number.digits.is_zero() and number.exponent.compare(Integer.from_int(precision.bias())) > 0
 }
 
 // The ratio counts the precision's smallest subnormals.
@@ -36,13 +73,18 @@ fn nearest_to_ratio(
   is_negative: Bool,
 ) -> Float {
   require not denominator.is_zero()
+  claim result.precision == precision and result.is_negative == is_negative
+  claim is_nearest(result, numerator.value(), denominator.value())
 
   // Floats of this size are 2^scale apart, so round to a multiple of that.
   whole = numerator.div_rem(denominator) else panic("the denominator isn't 0")
   scale = max(whole.quotient.bit_length() - (precision.fraction_bits + 1), 0)
   rounded = numerator.to_integer().div_rounded(denominator.shl(scale).to_integer(), :half_even)
   significand = rounded?.to_int() else panic("a significand fits in an Int")
-  from_significand(significand, scale, precision, is_negative)
+  chosen = from_significand(significand, scale, precision, is_negative)
+  proof scale_is_not_too_large(numerator.value(), denominator.value(), scale, precision)
+  proof rounded_is_nearest(chosen, significand, scale, numerator.value(), denominator.value())
+  chosen
 }
 
 // Returns significand × 2^scale smallest subnormals, or infinity if that's too large.
@@ -54,6 +96,8 @@ fn from_significand(
 ) -> Float {
   require significand <= 2 * precision.hidden_bit()
   require scale == 0 or significand >= precision.hidden_bit()
+  claim result.precision == precision and result.is_negative == is_negative
+  claim stands_for(result, significand, scale)
 
   // What's above the fraction is 0 for a subnormal, 1 for a hidden bit, or 2 if rounding carried.
   exponent = scale + significand / precision.hidden_bit()

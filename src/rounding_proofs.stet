@@ -1,0 +1,206 @@
+// Why `nearest` gives the nearest float. Throughout, a number is `numerator / denominator` of the
+// precision's smallest subnormals.
+part of rounding
+
+// Whether `value` is significand × 2^scale, or is infinity in place of something at least as large.
+spec fn stands_for(value: Float, significand: Int, scale: Int) -> Bool {
+  units = significand * power(2, scale)
+  if value.kind() == :infinity { return value.units() <= units }
+  value.is_finite() and value.units() == units and value.fraction % 2 == significand % 2
+}
+
+// Whether the number is at least the smallest float of that scale.
+spec fn reaches_scale(numerator: Int, denominator: Int, scale: Int, precision: Precision) -> Bool {
+  scale == 0 or precision.hidden_bit() * power(2, scale) * denominator <= numerator
+}
+
+proof fn scale_is_not_too_large(
+  numerator: Int,
+  denominator: Int,
+  scale: Int,
+  precision: Precision,
+) {
+  require numerator >= 0, denominator > 0
+  require scale == max(big.bit_size(numerator / denominator) - (precision.fraction_bits + 1), 0)
+  claim reaches_scale(numerator, denominator, scale, precision)
+
+  if scale > 0 {
+    big.bit_size_lower_bound(numerator / denominator)
+    big.exponents_add(2, precision.fraction_bits, scale)
+    big.power_of_two_is_shift(precision.fraction_bits)
+    big.at_most_quotient(precision.hidden_bit() * power(2, scale), numerator, denominator)
+  }
+}
+
+proof fn rounded_is_nearest(
+  chosen: Float,
+  significand: Int,
+  scale: Int,
+  numerator: Int,
+  denominator: Int,
+) {
+  require numerator >= 0, denominator > 0, scale >= 0
+  require reaches_scale(numerator, denominator, scale, chosen.precision)
+  require is_rounded_quotient(significand, numerator, denominator * power(2, scale), :half_even)
+  require stands_for(chosen, significand, scale)
+  claim is_nearest(chosen, numerator, denominator)
+
+  prove every other: Float {
+    if other.precision == chosen.precision and not other.is_nan() {
+      wins(chosen.units(), chosen.fraction % 2 == 0, other.units(), numerator, denominator)
+    }
+  } by {
+    rounded_beats_float(significand, scale, other, numerator, denominator)
+    if chosen.kind() == :infinity {
+      units_grow(other, chosen)
+      cap_wins(
+        chosen.units(),
+        significand * power(2, scale),
+        significand % 2 == 0,
+        other.units(),
+        numerator,
+        denominator,
+      )
+    }
+  }
+}
+
+// A float of this scale or a larger one is a multiple of 2^scale. One of a smaller scale is below
+// this scale's first float, which is such a multiple and is nearer.
+proof fn rounded_beats_float(
+  significand: Int,
+  scale: Int,
+  other: Float,
+  numerator: Int,
+  denominator: Int,
+) {
+  require numerator >= 0, denominator > 0, scale >= 0
+  require reaches_scale(numerator, denominator, scale, other.precision)
+  require is_rounded_quotient(significand, numerator, denominator * power(2, scale), :half_even)
+  claim wins(
+    significand * power(2, scale),
+    significand % 2 == 0,
+    other.units(),
+    numerator,
+    denominator,
+  )
+
+  step = power(2, scale)
+  hidden = other.precision.hidden_bit()
+  if other.scale() >= scale {
+    multiple = other.significand() * power(2, other.scale() - scale)
+    big.exponents_add(2, other.scale() - scale, scale)
+    prove other.units() == multiple * step
+    rounded_beats_multiple(significand, multiple, step, numerator, denominator)
+  } else {
+    big.power_of_two_is_monotonic(other.exponent, scale)
+    prove other.units() < hidden * power(2, other.exponent)
+    prove other.units() < hidden * step
+    prove other.units() * denominator < hidden * step * denominator
+    rounded_beats_multiple(significand, hidden, step, numerator, denominator)
+  }
+}
+
+proof fn rounded_beats_multiple(
+  rounded: Int,
+  other: Int,
+  step: Int,
+  numerator: Int,
+  denominator: Int,
+) {
+  require denominator > 0, step > 0
+  require is_rounded_quotient(rounded, numerator, denominator * step, :half_even)
+  claim wins(rounded * step, rounded % 2 == 0, other * step, numerator, denominator)
+
+  if other < rounded { mul_monotonic(other + 1, rounded, denominator * step) }
+  if other > rounded { mul_monotonic(rounded + 1, other, denominator * step) }
+}
+
+// Lowering the winner to a cap doesn't let anything below the cap win.
+proof fn cap_wins(
+  cap: Int,
+  winner: Int,
+  is_even: Bool,
+  other: Int,
+  numerator: Int,
+  denominator: Int,
+) {
+  require denominator > 0, other <= cap <= winner
+  require wins(winner, is_even, other, numerator, denominator)
+  claim wins(cap, true, other, numerator, denominator)
+
+  mul_monotonic(cap, winner, denominator)
+  if other < cap { mul_monotonic(other + 1, cap, denominator) }
+}
+
+proof fn tiny_lands_on_zero(number: BigDecimal, precision: Precision) {
+  require is_far_too_small(number, precision)
+  claim is_nearest(
+    Float.zero(precision, number.is_negative),
+    numerator_of(number, precision),
+    denominator_of(number),
+  )
+
+  digits = number.digits.value()
+  places = precision.binary_places()
+  if digits > 0 {
+    size = big.bit_size(digits)
+    big.bit_size_upper_bound(digits)
+    big.exponents_add(2, size, places + 1)
+    big.power_of_two_is_monotonic(size + places + 1, -number.exponent.value())
+    tens_outgrow_twos(-number.exponent.value())
+    mul_monotonic(digits + 1, power(2, size), power(2, places))
+  }
+
+  prove 0 <= 2 * numerator_of(number, precision) < denominator_of(number)
+  zero_is_nearest(
+    Float.zero(precision, number.is_negative),
+    numerator_of(number, precision),
+    denominator_of(number),
+  )
+}
+
+proof fn zero_is_nearest(zero: Float, numerator: Int, denominator: Int) {
+  require zero.kind() == :zero, 0 <= 2 * numerator < denominator
+  claim is_nearest(zero, numerator, denominator)
+}
+
+proof fn huge_lands_on_infinity(number: BigDecimal, precision: Precision) {
+  require is_far_too_large(number, precision)
+  claim is_nearest(
+    Float.infinity(precision, number.is_negative),
+    numerator_of(number, precision),
+    denominator_of(number),
+  )
+
+  infinity = Float.infinity(precision, number.is_negative)
+  exponent = number.exponent.value()
+  places = precision.binary_places()
+  big.power_of_two_is_shift(precision.fraction_bits)
+  big.exponents_add(2, precision.fraction_bits, precision.special_exponent() - 1)
+  big.exponents_add(2, precision.bias() + 1, places)
+  big.power_of_two_is_monotonic(precision.bias() + 1, exponent)
+  tens_outgrow_twos(exponent)
+  mul_monotonic(1, number.digits.value(), power(10, exponent))
+  mul_monotonic(
+    power(2, precision.bias() + 1),
+    number.digits.value() * power(10, exponent),
+    power(2, places),
+  )
+  infinity_is_nearest(infinity, numerator_of(number, precision))
+}
+
+proof fn infinity_is_nearest(infinity: Float, whole: Int) {
+  require infinity.kind() == :infinity, infinity.units() <= whole
+  claim is_nearest(infinity, whole, 1)
+
+  prove every other: Float {
+    if other.precision == infinity.precision and not other.is_nan() {
+      other.units() <= infinity.units()
+    }
+  } by {
+    units_grow(other, infinity)
+  }
+}
+
+proof fn tens_outgrow_twos(n: Int) { claim power(2, n) <= power(10, n) }
