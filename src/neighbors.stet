@@ -11,11 +11,6 @@ pub fn neighbor(value: Float, direction: Direction) -> Float? {
   // A neighbor is a number on the right side, and no other number comes before it.
   claim if result is some(next) {
     next.precision == value.precision and not next.is_nan() and is_past(next, value, direction)
-  } by {
-    if result is some(next) {
-      units_grow(value, next)
-      units_grow(next, value)
-    }
   }
 
   claim every other: Float {

@@ -27,8 +27,6 @@ proof fn scale_is_not_too_large(
   if scale > 0 {
     big.bit_size_lower_bound(numerator / denominator)
     big.exponents_add(2, precision.fraction_bits, scale)
-    big.power_of_two_is_shift(precision.fraction_bits)
-    big.at_most_quotient(precision.hidden_bit() * power(2, scale), numerator, denominator)
   }
 }
 
@@ -93,10 +91,9 @@ proof fn rounded_beats_float(
     prove other.units() == multiple * step
     rounded_beats_multiple(significand, multiple, step, numerator, denominator)
   } else {
-    big.power_of_two_is_monotonic(other.exponent, scale)
-    prove other.units() < hidden * power(2, other.exponent)
     prove other.units() < hidden * step
-    prove other.units() * denominator < hidden * step * denominator
+
+    // The rounded value wins against this scale's first float, and so against all below it.
     rounded_beats_multiple(significand, hidden, step, numerator, denominator)
   }
 }
@@ -111,9 +108,6 @@ proof fn rounded_beats_multiple(
   require denominator > 0, step > 0
   require is_rounded_quotient(rounded, numerator, denominator * step, :half_even)
   claim wins(rounded * step, rounded % 2 == 0, other * step, numerator, denominator)
-
-  if other < rounded { mul_monotonic(other + 1, rounded, denominator * step) }
-  if other > rounded { mul_monotonic(rounded + 1, other, denominator * step) }
 }
 
 // Lowering the winner to a cap doesn't let anything below the cap win.
@@ -128,9 +122,6 @@ proof fn cap_wins(
   require denominator > 0, other <= cap <= winner
   require wins(winner, is_even, other, numerator, denominator)
   claim wins(cap, true, other, numerator, denominator)
-
-  mul_monotonic(cap, winner, denominator)
-  if other < cap { mul_monotonic(other + 1, cap, denominator) }
 }
 
 proof fn tiny_lands_on_zero(number: BigDecimal, precision: Precision) {
@@ -145,24 +136,11 @@ proof fn tiny_lands_on_zero(number: BigDecimal, precision: Precision) {
   places = precision.binary_places()
   if digits > 0 {
     size = big.bit_size(digits)
-    big.bit_size_upper_bound(digits)
     big.exponents_add(2, size, places + 1)
     big.power_of_two_is_monotonic(size + places + 1, -number.exponent.value())
     tens_outgrow_twos(-number.exponent.value())
     mul_monotonic(digits + 1, power(2, size), power(2, places))
   }
-
-  prove 0 <= 2 * numerator_of(number, precision) < denominator_of(number)
-  zero_is_nearest(
-    Float.zero(precision, number.is_negative),
-    numerator_of(number, precision),
-    denominator_of(number),
-  )
-}
-
-proof fn zero_is_nearest(zero: Float, numerator: Int, denominator: Int) {
-  require zero.kind() == :zero, 0 <= 2 * numerator < denominator
-  claim is_nearest(zero, numerator, denominator)
 }
 
 proof fn huge_lands_on_infinity(number: BigDecimal, precision: Precision) {
@@ -181,12 +159,6 @@ proof fn huge_lands_on_infinity(number: BigDecimal, precision: Precision) {
   big.exponents_add(2, precision.bias() + 1, places)
   big.power_of_two_is_monotonic(precision.bias() + 1, exponent)
   tens_outgrow_twos(exponent)
-  mul_monotonic(1, number.digits.value(), power(10, exponent))
-  mul_monotonic(
-    power(2, precision.bias() + 1),
-    number.digits.value() * power(10, exponent),
-    power(2, places),
-  )
   infinity_is_nearest(infinity, numerator_of(number, precision))
 }
 
