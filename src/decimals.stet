@@ -1,5 +1,5 @@
 // Decimal numbers of any size, which are read and written without losing a digit.
-import big { Integer, Nat }
+import big { Integer, Nat, power }
 import system
 
 // The number `digits` × 10^`exponent`. A zero keeps its sign.
@@ -24,6 +24,50 @@ pub fn parse(text: Str) -> BigDecimal? {
   digits = try Nat.parse_decimal("{whole}{places}", system.no_limit)
   exponent = try Integer.parse_decimal(exponent_text else "0", system.no_limit)
   BigDecimal { is_negative, digits, exponent: exponent.sub_int(places.size) }
+}
+
+// Returns none if the two are so far apart in size that the answer would be mostly filler, as the
+// billion nines of 1 - 1e-999999999 would.
+pub fn BigDecimal.minus(self, other: BigDecimal) -> BigDecimal? {
+  claim if result is some(difference) {
+    exponent = difference.exponent.value()
+    @is_multiple_of(exponent)
+      and other.is_multiple_of(exponent)
+      and difference.count_of(exponent) == @count_of(exponent) - other.count_of(exponent)
+  }
+
+  // A zero's exponent means nothing, and may be huge.
+  if other.digits.is_zero() { return self }
+  if @digits.is_zero() {
+    return BigDecimal { ..other, is_negative: not other.is_negative }
+  }
+
+  apart = try @exponent.sub(other.exponent).to_int()
+  limit = max_zeros + @digits.bit_length() + other.digits.bit_length()
+  if not (-limit <= apart <= limit) { return none }
+
+  difference = @shifted(max(apart, 0)).sub(other.shifted(max(-apart, 0)))
+  BigDecimal {
+    is_negative: difference.negative,
+    digits: difference.magnitude,
+    exponent: if apart > 0 { other.exponent } else { @exponent },
+  }
+}
+
+// The signed digits, with zeros added at the end.
+fn BigDecimal.shifted(self, zeros: Size) -> Integer {
+  Integer.from_sign_and_magnitude(@is_negative, @digits.mul(Nat.from_u64(10).pow(zeros)))
+}
+
+// Whether the number is plainly a whole multiple of 10^exponent.
+spec fn BigDecimal.is_multiple_of(self, exponent: Int) -> Bool {
+  @digits.value() == 0 or exponent <= @exponent.value()
+}
+
+// How many times 10^exponent goes into a number that's a multiple of it.
+spec fn BigDecimal.count_of(self, exponent: Int) -> Int {
+  count = @digits.value() * power(10, @exponent.value() - exponent)
+  if @is_negative { -count } else { count }
 }
 
 // A number's digits from its first to its last that isn't 0, and the first one's power of ten.

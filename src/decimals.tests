@@ -67,3 +67,26 @@ test "what's written is the same number" (digits: u64, exponent: i8) {
   expect written.digits.mul(ten.pow(200 - places))
     == Nat.from_u64(digits).mul(ten.pow(200 + Int(exponent)))
 }
+
+fn difference(left: Str, right: Str) -> Text? {
+  number(left).minus(number(right)).map(found => found.in_full())
+}
+
+test "subtraction is exact" {
+  expect difference("0.3", "0.1") == "0.2"
+  expect difference("1e-20", "1e3") == "-999.99999999999999999999"
+  expect difference("-1.5", "-1.50") == "0"
+  expect difference("2", "-0.25") == "2.25"
+}
+
+test "a difference is written out as long as its terms are" {
+  zeros = "0".repeat(9_000)
+  expect difference("1.{zeros}1", "1") == "1e-9001"
+}
+
+test "numbers of wildly different sizes aren't subtracted, unless one is zero" {
+  expect difference("1", "1e-999999999") is none
+  expect difference("1e99999999999999999999", "1") is none
+  expect difference("0", "1e-999999999") == "-1e-999999999"
+  expect difference("1", "0e-999999999") == "1"
+}
