@@ -38,6 +38,15 @@ pub fn Precision.field_at(self, bit: Size) -> Field {
   if bit < @fraction_bits { :fraction } else if bit < @width() - 1 { :exponent } else { :sign }
 }
 
+// Returns the field's highest bit and its lowest.
+pub fn Precision.span_of(self, field: Field) -> (Size, Size) {
+  match field {
+    :sign => (@width() - 1, @width() - 1)
+    :exponent => (@width() - 2, @fraction_bits)
+    :fraction => (@fraction_bits - 1, 0)
+  }
+}
+
 // `exponent` and `fraction` are the fields as they're stored.
 pub data Float { precision: Precision, is_negative: Bool, exponent: Size, fraction: Size }
   where exponent <= precision.special_exponent() and fraction < precision.hidden_bit()
@@ -50,6 +59,10 @@ pub fn Float.zero(precision: Precision, is_negative: Bool) -> Float {
 
 pub fn Float.infinity(precision: Precision, is_negative: Bool) -> Float {
   Float { precision, is_negative, exponent: precision.special_exponent(), fraction: 0 }
+}
+
+pub fn Float.quiet_nan(precision: Precision, is_negative: Bool) -> Float {
+  Float { ..Float.infinity(precision, is_negative), fraction: precision.quiet_bit() }
 }
 
 pub fn Float.from_bits(precision: Precision, bits: u64) -> Float {

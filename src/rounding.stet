@@ -1,6 +1,7 @@
 // Finds the float that a decimal number lands on, in exact integer arithmetic.
 import big { Integer, Nat, is_rounded_quotient, power }
 import ./decimals { BigDecimal }
+import ./exact
 import ./float { Float, Precision, units_grow }
 
 part rounding_proofs
@@ -27,6 +28,22 @@ pub fn nearest(number: BigDecimal, precision: Precision) -> Float {
   numerator = number.digits.mul(ten.pow(max(exponent, 0))).shl(precision.binary_places())
   denominator = ten.pow(max(-exponent, 0))
   nearest_to_ratio(numerator, denominator, precision, number.is_negative)
+}
+
+// Gives a pattern's value in another precision.
+pub fn convert(value: Float, precision: Precision) -> Float {
+  claim result.precision == precision and result.is_negative == value.is_negative
+  claim if value.precision == precision { result == value }
+  claim if value.is_finite() { not result.is_nan() } else { result.kind() == value.kind() }
+
+  if value.precision == precision { return value }
+  if exact.value_of(value) is some(number) { return nearest(number, precision) }
+
+  // A NaN keeps the top of its fraction. If that's all zeros, it would turn into an infinity.
+  moved = Precision.double.fraction_bits - Precision.single.fraction_bits
+  top = if precision == :single { value.fraction >> moved } else { value.fraction << moved }
+  fraction = if value.is_nan() and top == 0 { 1 } else { top }
+  Float { ..Float.infinity(precision, value.is_negative), fraction }
 }
 
 // A number's distance from zero, in the precision's smallest subnormals, is the ratio of these two.

@@ -65,3 +65,18 @@ test "the point halfway to a neighbor is where the answer changes" (value: Float
     expect nearest(typed, value.precision) == expected
   }
 }
+
+test "a number is converted as the machine converts it" (value: Float) {
+  if value.is_nan() { return }
+  match value.precision {
+    :single =>
+      expect convert(value, :double) == double(F64(F32.from_bits(u32(value.bits()))).bits())
+    :double => expect convert(value, :single) == single(F32(F64.from_bits(value.bits())).bits())
+  }
+}
+
+test "a NaN is converted to a NaN of the same kind" {
+  expect convert(single(0xffc0_0001), :double) == double(0xfff8_0000_2000_0000)
+  expect convert(double(0xfff8_0000_2000_0001), :single) == single(0xffc0_0001)
+  expect convert(double(0x7ff0_0000_0000_0001), :single) == single(0x7f80_0001)
+}

@@ -1,0 +1,39 @@
+// What the user can type: a decimal number, an infinity or a NaN.
+import ./decimals { BigDecimal }
+import ./float { Float, Precision }
+import ./rounding
+
+pub type Typed = number(BigDecimal) | infinity(is_negative: Bool) | nan(is_negative: Bool)
+
+pub fn parse(text: Str) -> Typed? {
+  lowercase = text.trim().lower_ascii()
+  (is_negative, unsigned) = decimals.split_sign(lowercase)
+  match unsigned {
+    "inf" | "infinity" => Typed.infinity(is_negative)
+    "nan" => Typed.nan(is_negative)
+    else => Typed.number(try decimals.parse(lowercase))
+  }
+}
+
+pub fn Typed.stored_in(self, precision: Precision) -> Float {
+  claim result.precision == precision
+
+  match self {
+    :number(number) => rounding.nearest(number, precision)
+    :infinity(is_negative) => Float.infinity(precision, is_negative)
+    :nan(is_negative) => Float.quiet_nan(precision, is_negative)
+  }
+}
+
+test "numbers, infinities and NaNs can be typed" {
+  (text, bits) = each(
+    (" 1.5 ", 0x3fc0_0000),
+    ("inf", 0x7f80_0000),
+    ("-Infinity", 0xff80_0000),
+    ("+NaN", 0x7fc0_0000),
+    ("-nan", 0xffc0_0000),
+  )
+  expect parse(text).map(typed => Int(typed.stored_in(:single).bits())) == bits
+}
+
+test "other words are refused" { expect parse(each("", "infinite", "--inf", "nan1")) is none }
