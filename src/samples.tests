@@ -1,8 +1,11 @@
 // Short ways for tests to write a pattern or a number.
 import ./decimals { BigDecimal }
 import ./float { Float }
+import ./typed { Typed }
 
 pub fn single(bits: u32) -> Float { Float.from_bits(:single, bits) }
 pub fn double(bits: u64) -> Float { Float.from_bits(:double, bits) }
 
 pub fn number(text: Str) -> BigDecimal { decimals.parse(text) else panic("it isn't a number") }
+
+pub fn entry(text: Str) -> Typed { typed.parse(text) else panic("it can't be typed") }

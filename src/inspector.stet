@@ -1,0 +1,75 @@
+// The value that's being inspected, and what the user can do to it. This knows nothing about the
+// screen.
+import ./float { Float, Precision }
+import ./neighbors { Direction, neighbor }
+import ./rounding
+import ./typed { Typed }
+
+pub type Inspector {
+  pub readonly typed: Typed,
+  pub readonly stored: Float,
+  // What the latest flip or step made, unless a number has been typed since.
+  pub readonly edited: Float? = none,
+  // The number of the bit that a flip changes.
+  pub readonly cursor: Size,
+}
+  claim @cursor < @stored.precision.width()
+
+// Starts in double precision, with the cursor on the sign.
+pub fn Inspector.new(typed: Typed) -> Inspector {
+  Inspector { typed, stored: typed.stored_in(:double), cursor: Precision.double.width() - 1 }
+}
+
+pub fn Inspector.enter(edit self, typed: Typed) {
+  claim @typed == typed and @edited is none and @stored == typed.stored_in(old @stored.precision)
+
+  @stored = typed.stored_in(@stored.precision)
+  @typed = typed
+  @edited = none
+}
+
+// A positive distance is to the left. The cursor stops at either end.
+pub fn Inspector.move_cursor(edit self, distance: i8) {
+  @cursor = (@cursor + distance).clamp(0, @stored.precision.width() - 1)
+}
+
+pub fn Inspector.flip(edit self) {
+  claim (@stored.bits() ^ (old @stored).bits()) == u64(1) << @cursor
+
+  @stored = @stored.flipped(@cursor)
+  @edited = @stored
+}
+
+// Does nothing if there's no neighbor that way.
+pub fn Inspector.step(edit self, direction: Direction) {
+  @stored = neighbor(@stored, direction) else return
+  @edited = @stored
+}
+
+pub fn Inspector.switch_precision(edit self) {
+  // It starts again from what was typed or edited, so nothing is ever rounded twice.
+  claim @stored.precision != old @stored.precision
+  claim @typed == old @typed and @edited == old @edited
+  claim @stored == match @edited {
+    some(edited) => rounding.convert(edited, @stored.precision)
+    none => @typed.stored_in(@stored.precision)
+  }
+
+  from = @stored.precision
+  to: Precision = if from == :single { :double } else { :single }
+  @cursor = matching_bit(@cursor, from, to)
+  @stored = match @edited {
+    some(edited) => rounding.convert(edited, to)
+    none => @typed.stored_in(to)
+  }
+}
+
+// The bit that's as far from the left of the same field, or else that field's last.
+fn matching_bit(bit: Size, from: Precision, to: Precision) -> Size {
+  require bit < from.width()
+
+  field = from.field_at(bit)
+  (old_top, _) = from.span_of(field)
+  (top, bottom) = to.span_of(field)
+  max(top - (old_top - bit), bottom)
+}
