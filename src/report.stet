@@ -1,0 +1,103 @@
+// What's said underneath the bits: the exact value, its distance from what was typed, and its
+// neighbors.
+import ./decimals { BigDecimal }
+import ./exact
+import ./float { Float }
+import ./neighbors { Direction, neighbor }
+import ./typed { Typed }
+
+// `summary` is a short line. `digits` is the number in full, of any length. Either may be empty.
+pub data Reading { label: Text, summary: Text = "", digits: Text = "" }
+
+// Enough to tell any double from its neighbors.
+const value_digits = 18
+const distance_digits = 4
+
+pub fn readings(stored: Float, typed: Typed) -> List<Reading> {
+  [value_reading("Exact value", stored), typed_reading(typed), error_reading(stored, typed)]
+    + side_readings(stored, :up)
+    + side_readings(stored, :down)
+}
+
+fn value_reading(label: Str, value: Float) -> Reading {
+  number = exact.value_of(value) else return Reading { label, summary: value.name() }
+  summary = if value.kind() == :zero {
+    value.name()
+  } else {
+    "{number.in_brief(value_digits)}, a {value.name()}"
+  }
+
+  Reading { label, summary, digits: number.in_full() }
+}
+
+fn typed_reading(typed: Typed) -> Reading {
+  digits = match typed {
+    :number(number) => number.in_full()
+    :infinity(is_negative) => if is_negative { "-infinity" } else { "infinity" }
+    :nan(is_negative) => if is_negative { "-NaN" } else { "NaN" }
+  }
+
+  Reading { label: "Typed", digits }
+}
+
+const error_label = "Error"
+const no_error = "none: the stored value is exactly what was typed"
+
+fn error_reading(stored: Float, typed: Typed) -> Reading {
+  if typed is :number(wanted) and exact.value_of(stored) is some(number) {
+    return finite_error_reading(number, wanted)
+  }
+
+  summary = if stored.is_nan() or typed is :nan(_) {
+    "undefined: a NaN has no distance from anything"
+  } else if typed is :infinity(is_negative)
+      and stored == Float.infinity(stored.precision, is_negative) {
+    no_error
+  } else {
+    "infinite"
+  }
+
+  Reading { label: error_label, summary }
+}
+
+fn finite_error_reading(stored: BigDecimal, typed: BigDecimal) -> Reading {
+  error = stored.minus(typed) else return Reading {
+    label: error_label,
+    summary: "stored - typed, too far apart in size to write as one number",
+    digits: "{stored.in_full()} - ({typed.in_full()})",
+  }
+
+  if error.digits.is_zero() { return Reading { label: error_label, summary: no_error } }
+
+  side = if error.is_negative { "below" } else { "above" }
+  Reading {
+    label: error_label,
+    summary: "{error.in_brief(distance_digits)}: the stored value is {side} what was typed",
+    digits: error.in_full(),
+  }
+}
+
+fn side_readings(stored: Float, direction: Direction) -> List<Reading> {
+  label = "Next {direction.name}"
+  next = neighbor(stored, direction) else {
+    reason = if stored.is_nan() {
+      "a NaN has no neighbors"
+    } else {
+      "nothing lies beyond {stored.name()}"
+    }
+
+    return [Reading { label, summary: "none: {reason}" }]
+  }
+
+  [value_reading(label, next), gap_reading(stored, direction)]
+}
+
+fn gap_reading(stored: Float, direction: Direction) -> Reading {
+  label = "Gap {direction.name}"
+  gap = exact.gap(stored, direction) else return Reading { label, summary: "infinite" }
+  Reading {
+    label,
+    summary: "{gap.size.in_brief(distance_digits)} = 2^{gap.power_of_two}",
+    digits: gap.size.in_full(),
+  }
+}

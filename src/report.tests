@@ -1,0 +1,87 @@
+import ./samples { double, entry, single }
+
+fn summaries(stored: Float, typed: Str) -> List<Text> {
+  readings(stored, entry(typed)).map(reading => "{reading.label}: {reading.summary}")
+}
+
+test "0.1 in single precision" {
+  expect readings(single(0x3dcc_cccd), entry("0.1")) == [
+    Reading {
+      label: "Exact value",
+      summary: "1.00000001490116119…e-1, a positive normal number",
+      digits: "0.100000001490116119384765625",
+    },
+    Reading { label: "Typed", digits: "0.1" },
+    Reading {
+      label: "Error",
+      summary: "1.490…e-9: the stored value is above what was typed",
+      digits: "0.000000001490116119384765625",
+    },
+    Reading {
+      label: "Next up",
+      summary: "1.00000008940696716…e-1, a positive normal number",
+      digits: "0.10000000894069671630859375",
+    },
+    Reading {
+      label: "Gap up",
+      summary: "7.450…e-9 = 2^-27",
+      digits: "0.000000007450580596923828125",
+    },
+    Reading {
+      label: "Next down",
+      summary: "9.99999940395355224…e-2, a positive normal number",
+      digits: "0.0999999940395355224609375",
+    },
+    Reading {
+      label: "Gap down",
+      summary: "7.450…e-9 = 2^-27",
+      digits: "0.000000007450580596923828125",
+    },
+  ]
+}
+
+test "a NaN is given no value, error, neighbors or gaps" {
+  expect summaries(single(0x7f80_0001), "1") == [
+    "Exact value: signaling NaN, sign bit clear",
+    "Typed: ",
+    "Error: undefined: a NaN has no distance from anything",
+    "Next up: none: a NaN has no neighbors",
+    "Next down: none: a NaN has no neighbors",
+  ]
+}
+
+test "an infinity has one neighbor, infinitely far away" {
+  expect summaries(single(0xff80_0000), "-1e39") == [
+    "Exact value: negative infinity",
+    "Typed: ",
+    "Error: infinite",
+    "Next up: -3.40282346638528859…e38, a negative normal number",
+    "Gap up: infinite",
+    "Next down: none: nothing lies beyond negative infinity",
+  ]
+}
+
+test "a zero is named with its sign, as a value and as a neighbor" {
+  expect summaries(double(1 << 63), "-0")[0] == "Exact value: negative zero"
+  expect summaries(double(1), "5e-324").has("Next down: positive zero")
+}
+
+test "there's no error only if the values are equal" {
+  infinity = single(0x7f80_0000)
+  expect error_reading(single(0x3f00_0000), entry("0.50")).summary == no_error
+  expect error_reading(infinity, entry("inf")).summary == no_error
+  expect error_reading(infinity, entry("-inf")).summary == "infinite"
+  expect error_reading(single(0), entry("inf")).summary == "infinite"
+  expect error_reading(single(0), entry("nan")).summary.starts_with("undefined")
+}
+
+test "the error stays exact when what was typed is far out of range" {
+  tiny = entry("1e-999999999")
+  expect error_reading(single(0), tiny) == Reading {
+    label: "Error",
+    summary: "-1e-999999999: the stored value is below what was typed",
+    digits: "-1e-999999999",
+  }
+
+  expect error_reading(single(0x3f80_0000), tiny).digits == "1 - (1e-999999999)"
+}
