@@ -1,24 +1,32 @@
 // The state of the screen.
 import ./inspector { Inspector }
 import ./neighbors { Direction }
+import ./report { Reading }
 import ./typed
 
 // The screen opens on this number, so that there's something to look at.
 const first_number = "0.1"
 
-pub type App { pub readonly inspector: Inspector }
+pub type App {
+  pub readonly inspector: Inspector,
+  // The view runs several times for each key, and a long typed number is slow to write out.
+  pub readonly readings: List<Reading>,
+}
 
 pub type Action = move_cursor(i8) | flip | step(Direction) | switch_precision
 
 pub fn App.new() -> App {
-  App { inspector: Inspector.new(typed.parse(first_number) else panic("it's a number")) }
+  inspector = Inspector.new(typed.parse(first_number) else panic("it's a number"))
+  App { inspector, readings: report.readings(inspector.stored, inspector.typed) }
 }
 
 pub fn App.apply(edit self, action: Action) {
   match action {
-    :move_cursor(distance) => @inspector.move_cursor(distance)
+    :move_cursor(distance) => return @inspector.move_cursor(distance)
     :flip => @inspector.flip()
     :step(direction) => @inspector.step(direction)
     :switch_precision => @inspector.switch_precision()
   }
+
+  @readings = report.readings(@inspector.stored, @inspector.typed)
 }

@@ -3,13 +3,21 @@ import extra/term_ui as ui
 import extra/tui { Run, Style }
 import ./app { App }
 import ./bits_panel
+import ./readings_panel
 
 // This runs several times for each key, so the state only changes inside a handler.
 pub fn show(edit app: App) {
   bits_panel.show(app.inspector.stored, app.inspector.cursor)
-  ui.spacer()
+  readings_panel.show(app.readings)
   handle_keys(edit app)
-  help_line([("←→", "move"), ("Space", "flip"), ("↑↓", "step"), ("p", "precision"), ("q", "quit")])
+  help_line([
+    ("←→", "move"),
+    ("Space", "flip"),
+    ("↑↓", "step"),
+    ("p", "precision"),
+    ("j k PgUp PgDn", "scroll"),
+    ("q", "quit"),
+  ])
 }
 
 fn handle_keys(edit app: App) {
@@ -21,6 +29,8 @@ fn handle_keys(edit app: App) {
   if ui.is_pressed(:up) { app.apply(:step(:up)) }
   if ui.is_pressed(:down) { app.apply(:step(:down)) }
   if ui.is_pressed(:char('p')) { app.apply(:switch_precision) }
+  if ui.is_pressed(:char('j')) { readings_panel.scroll_by(1) }
+  if ui.is_pressed(:char('k')) { readings_panel.scroll_by(-1) }
   if ui.is_pressed(:char('q')) { ui.quit() }
 }
 

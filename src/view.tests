@@ -6,6 +6,7 @@ const right = "\x1b[C"
 const left = "\x1b[D"
 const home = "\x1b[H"
 const end = "\x1b[F"
+const page_down = "\x1b[6~"
 
 // Returns the text on the screen after these keys are typed.
 fn screen_after(keys: Str) -> Text {
@@ -34,4 +35,22 @@ test "Up and Down step to the neighbors" {
 test "p switches the precision" {
   expect screen_after("p").contains("single precision, 0x3dcccccd")
   expect screen_after("pp") == screen_after("")
+}
+
+test "all that there is to say about 0.1 fits on the screen, and follows a step" {
+  screen = screen_after("")
+  expect screen.contains("0.1000000000000000055511151231257827021181583404541015625")
+  expect screen.contains("0.09999999999999999167332731531132594682276248931884765625")
+  expect screen.contains("Gap down")
+  expect screen_after(down).contains("-8.326…e-18: the stored value is below what was typed")
+}
+
+test "long numbers scroll by rows and by pages, while the bits stay in view" {
+  huge = "{right} "
+  expect not screen_after(huge).contains("Gap down")
+  expect not screen_after("{huge}j").contains("Exact value")
+  expect screen_after("{huge}jk") == screen_after(huge)
+
+  bottom = screen_after(huge + page_down.repeat(9))
+  expect bottom.contains("Gap down") and bottom.contains("0x7fb999999999999a")
 }
