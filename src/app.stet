@@ -2,7 +2,7 @@
 import ./inspector { Inspector }
 import ./neighbors { Direction }
 import ./report { Reading }
-import ./typed
+import ./typed { Typed }
 
 // The screen opens on this number, so that there's something to look at.
 const first_number = "0.1"
@@ -11,9 +11,13 @@ pub type App {
   pub readonly inspector: Inspector,
   // The view runs several times for each key, and a long typed number is slow to write out.
   pub readonly readings: List<Reading>,
+  // A number that's being typed. While there is one, it gets the keys.
+  pub draft: Draft? = none,
 }
 
-pub type Action = move_cursor(i8) | flip | step(Direction) | switch_precision
+pub data Draft { text: Text, is_refused: Bool = false }
+
+pub type Action = enter(Typed) | move_cursor(i8) | flip | step(Direction) | switch_precision
 
 pub fn App.new() -> App {
   inspector = Inspector.new(typed.parse(first_number) else panic("it's a number"))
@@ -22,6 +26,7 @@ pub fn App.new() -> App {
 
 pub fn App.apply(edit self, action: Action) {
   match action {
+    :enter(number) => @inspector.enter(number)
     :move_cursor(distance) => return @inspector.move_cursor(distance)
     :flip => @inspector.flip()
     :step(direction) => @inspector.step(direction)
@@ -29,4 +34,16 @@ pub fn App.apply(edit self, action: Action) {
   }
 
   @readings = report.readings(@inspector.stored, @inspector.typed)
+}
+
+// A draft that isn't a number stays open, to be corrected.
+pub fn App.submit_draft(edit self) {
+  edit draft = @draft else panic("nothing is being typed")
+  number = typed.parse(draft.text) else {
+    draft.is_refused = true
+    return
+  }
+
+  @draft = none
+  @apply(:enter(number))
 }

@@ -20,6 +20,7 @@ pub fn show(readings: [Reading]) {
 }
 
 pub fn scroll_by(rows: Int) { ui.scroll_by(list_name, rows) }
+pub fn scroll_to_top() { ui.scroll_to(list_name, 0) }
 
 fn lay_out(readings: [Reading], columns: Size) -> List<List<Run>> {
   require columns >= 1

@@ -1,23 +1,53 @@
 // What the screen shows, and what each key does.
 import extra/term_ui as ui
 import extra/tui { Run, Style }
-import ./app { App }
+import ./app { App, Draft }
 import ./bits_panel
 import ./readings_panel
 
+// Each of these can begin a number, "inf" or "nan", so none can be a shortcut.
+const number_starts = "0123456789.+-iInN"
+
+const inspecting_help: List<(Text, Text)> = [
+  ("←→", "move"),
+  ("Space", "flip"),
+  ("↑↓", "step"),
+  ("p", "precision"),
+  ("j k PgUp PgDn", "scroll"),
+  ("q", "quit"),
+]
+
+const typing_help: List<(Text, Text)> = [("Enter", "store the number"), ("Esc", "cancel")]
+
 // This runs several times for each key, so the state only changes inside a handler.
 pub fn show(edit app: App) {
+  number_line(edit app)
   bits_panel.show(app.inspector.stored, app.inspector.cursor)
   readings_panel.show(app.readings)
-  handle_keys(edit app)
-  help_line([
-    ("←→", "move"),
-    ("Space", "flip"),
-    ("↑↓", "step"),
-    ("p", "precision"),
-    ("j k PgUp PgDn", "scroll"),
-    ("q", "quit"),
-  ])
+  if app.draft is none { handle_keys(edit app) }
+  help_line(if app.draft is none { inspecting_help } else { typing_help })
+}
+
+fn number_line(edit app: App) {
+  edit draft = app.draft else return ui.label(" Type a number, such as 0.1, -2.5e-7, inf or nan.")
+
+  var is_submitted = false
+  ui.row(gap: 1, padding: (1, 0), () => {
+    ui.label("Number:", style: Style { bold: true })
+    is_submitted = ui.text_input("number", edit draft.text)
+  })
+
+  if ui.has_changed("draft", draft.text) { draft.is_refused = false }
+  if draft.is_refused {
+    ui.text(" That isn't a number. Try 0.1, -2.5e-7, inf or nan.", style: Style { color: :red })
+  }
+
+  if ui.is_pressed(:escape) {
+    app.draft = none
+  } else if is_submitted {
+    app.submit_draft()
+    readings_panel.scroll_to_top()
+  }
 }
 
 fn handle_keys(edit app: App) {
@@ -32,10 +62,21 @@ fn handle_keys(edit app: App) {
   if ui.is_pressed(:char('j')) { readings_panel.scroll_by(1) }
   if ui.is_pressed(:char('k')) { readings_panel.scroll_by(-1) }
   if ui.is_pressed(:char('q')) { ui.quit() }
+
+  ui.on_event(event => {
+    text = match event {
+      :key(:char(first), :plain) if number_starts.contains("{first}") => "{first}"
+      :paste(pasted) => "{pasted.trim()}"
+      else => return false
+    }
+
+    app.draft = Draft { text }
+    true
+  })
 }
 
 // `ui.key_help` gives each key an entry of its own, which wouldn't fit in 80 columns.
-fn help_line(entries: [(Str, Str)]) {
+fn help_line(entries: [(Text, Text)]) {
   var runs = List<Run>()
   for (keys, purpose) in entries {
     runs.push(Run { text: " {keys}", style: Style { bold: true } })

@@ -1,4 +1,5 @@
 // A Session runs the view with no terminal.
+import ./report
 
 const up = "\x1b[A"
 const down = "\x1b[B"
@@ -6,6 +7,8 @@ const right = "\x1b[C"
 const left = "\x1b[D"
 const home = "\x1b[H"
 const end = "\x1b[F"
+const escape = "\x1b"
+const backspace = "\x7f"
 const page_down = "\x1b[6~"
 
 // Returns the text on the screen after these keys are typed.
@@ -53,4 +56,69 @@ test "long numbers scroll by rows and by pages, while the bits stay in view" {
 
   bottom = screen_after(huge + page_down.repeat(9))
   expect bottom.contains("Gap down") and bottom.contains("0x7fb999999999999a")
+}
+
+test "a number is typed with no key before it, and stored at Enter" {
+  expect screen_after("-2.5").contains("Number: -2.5")
+  expect screen_after("-2.5").contains("0x3fb999999999999a")
+  expect screen_after("-2.5\r").contains("0xc004000000000000")
+  expect screen_after("p.5\r").contains("single precision, 0x3f000000")
+  expect screen_after("inf\r").contains("positive infinity")
+  expect screen_after("NaN\r").contains("quiet NaN")
+}
+
+test "a number can be pasted" {
+  expect screen_after("\x1b[200~1e23\n\x1b[201~\r").contains("99999999999999991611392")
+}
+
+test "a mistake is refused, and can be corrected" {
+  expect screen_after("1q\r").contains("That isn't a number")
+  expect not screen_after("1q\r{backspace}").contains("That isn't a number")
+  expect screen_after("1q\r{backspace}\r") == screen_after("1\r")
+}
+
+test "shortcuts do nothing while a number is typed, and Esc drops it" {
+  expect screen_after("1p {up}{left}{escape}") == screen_after("")
+}
+
+test "a new number is shown from the top" {
+  expect screen_after("5e-324\r{page_down}1e-300\r") == screen_after("1e-300\r")
+}
+
+type Dimension = Int where 1 <= it <= 100
+
+test "any keys can be pressed on a screen of any size" (
+  choices: List<u8>,
+  size: (Dimension, Dimension),
+) {
+  keys = [
+    up,
+    down,
+    left,
+    right,
+    home,
+    end,
+    page_down,
+    escape,
+    backspace,
+    " ",
+    "p",
+    "j",
+    "k",
+    "\t",
+    "\r",
+    "9",
+    "e",
+    "-",
+    "inf\r",
+    "nan\r",
+    "é",
+  ]
+  var app = App.new(), session = ui.Session.new(size)
+  for choice in choices.first_items(30) {
+    session.send_keys(keys[choice % keys.size], uses_alt: false)
+  }
+
+  _ = session.render((edit provider) => with ui.View = edit provider { show(edit app) })
+  expect app.readings == report.readings(app.inspector.stored, app.inspector.typed)
 }
