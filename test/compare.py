@@ -33,15 +33,20 @@ class Terminal:
         fcntl.ioctl(terminal, termios.TIOCSWINSZ, struct.pack("4H", ROWS, COLUMNS, 0, 0))
         self.program = subprocess.Popen([os.environ["PROGRAM"]], stdin=terminal, stdout=terminal)
         os.close(terminal)
+        os.set_blocking(self.keyboard, False)
         self.decoder = codecs.getincrementaldecoder("utf-8")()
         self.unread = ""
         self.lines = [""] * ROWS
         self.row = self.column = 0
 
     def send(self, keys):
+        # It keeps reading, since the program takes no keys while it waits to write a frame.
         data = keys.encode()
         while data:
-            data = data[os.write(self.keyboard, data):]
+            if select.select([self.keyboard], [self.keyboard], [])[0]:
+                self.read()
+            else:
+                data = data[os.write(self.keyboard, data):]
 
     def wait_for(self, is_shown, description):
         while not is_shown(self.lines):
@@ -49,10 +54,13 @@ class Terminal:
                 self.program.kill()
                 screen = "\n".join(line.rstrip(" │─╮╯") for line in self.lines)
                 raise SystemExit(f"expected {description}, but the screen has\n{screen}")
-            self.unread += self.decoder.decode(os.read(self.keyboard, 1 << 16))
-            while token := self.TOKEN.match(self.unread):
-                self.unread = self.unread[token.end():]
-                self.play(*token.groups())
+            self.read()
+
+    def read(self):
+        self.unread += self.decoder.decode(os.read(self.keyboard, 1 << 16))
+        while token := self.TOKEN.match(self.unread):
+            self.unread = self.unread[token.end():]
+            self.play(*token.groups())
 
     def play(self, arguments, command, control, text):
         line = self.lines[self.row].ljust(self.column)
@@ -73,6 +81,7 @@ class Terminal:
 
     def quit(self):
         self.send("q")
+        os.set_blocking(self.keyboard, True)
         try:
             while os.read(self.keyboard, 1 << 16):
                 pass
