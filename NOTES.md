@@ -11,3 +11,16 @@
 4. The gaps, and the distance from what I typed, are exact.
 5. Zeros, subnormals, infinities and NaNs are called what they are, with the right sign.
 6. Flipping a bit changes that bit and no other.
+
+## Other rules
+- The screen opens on 0.1 in double precision, as if it had been typed.
+- The error is the stored value minus what was typed. It goes on comparing with that number after flips and steps.
+- After a flip or a step, switching precision converts the edited pattern. Switching back restores every bit of it.
+- A converted NaN keeps its sign and the top of its fraction, and stays quiet or signaling. If none of its set bits survive, its lowest bit is set, so that it's still a NaN.
+- A typed `nan` is the quiet NaN with no payload. Words and the `e` may be in either case. Hexadecimal and digit separators are refused.
+- The two zeros aren't each other's neighbors: both lie between the smallest subnormals. A step onto zero, or a number that rounds to it, keeps its sign.
+- A step with no neighbor to go to does nothing.
+- The cursor stops at either end. When the precision changes, it stays as far from the left of its field as it can.
+- A short form such as 5.551…e-18 is cut off and never rounded. The whole number is underneath it.
+- A typed number or an error that would need over 2,000 zeros is written with an exponent, still with every digit. If what was typed is thousands of places away from the stored value in size, as 1e-999999999 is from 1, the error is written as the two exact terms of a subtraction.
+- Storing a number scrolls the decimals to the top. Other keys leave them where they are.
