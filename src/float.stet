@@ -173,10 +173,7 @@ pub proof fn units_grow(low: Float, high: Float) {
     low.units() < high.units()
   }
 
-  hidden = low.precision.hidden_bit()
   if low.exponent < high.exponent {
     big.power_of_two_is_monotonic(low.exponent, high.exponent - 1)
-    prove low.units() < hidden * power(2, low.exponent)
-    prove hidden * power(2, high.exponent - 1) <= high.units()
   }
 }

@@ -154,7 +154,6 @@ proof fn huge_lands_on_infinity(number: BigDecimal, precision: Precision) {
   infinity = Float.infinity(precision, number.is_negative)
   exponent = number.exponent.value()
   places = precision.binary_places()
-  big.power_of_two_is_shift(precision.fraction_bits)
   big.exponents_add(2, precision.fraction_bits, precision.special_exponent() - 1)
   big.exponents_add(2, precision.bias() + 1, places)
   big.power_of_two_is_monotonic(precision.bias() + 1, exponent)
