@@ -58,6 +58,11 @@ test "long numbers scroll by rows and by pages, while the bits stay in view" {
   expect bottom.contains("Gap down") and bottom.contains("0x7fb999999999999a")
 }
 
+test "the wheel scrolls the decimals, and doesn't step the value" {
+  screen = screen_after("{right} \x1b[<65;30;12M")
+  expect not screen.contains("Exact value") and screen.contains("0x7fb999999999999a")
+}
+
 test "a number is typed with no key before it, and stored at Enter" {
   expect screen_after("-2.5").contains("Number: -2.5")
   expect screen_after("-2.5").contains("0x3fb999999999999a")
