@@ -9,14 +9,25 @@ const home = "\x1b[H"
 const end = "\x1b[F"
 const escape = "\x1b"
 const backspace = "\x7f"
+const page_up = "\x1b[5~"
 const page_down = "\x1b[6~"
 
-// Returns the text on the screen after these keys are typed.
+// The program, on a screen that a test can type at.
+type Screen { app: App, session: ui.Session }
+
+fn Screen.new(size: (Int, Int)) -> Screen {
+  Screen { app: App.new(), session: ui.Session.new(size) }
+}
+
+// Returns what's drawn after these keys are typed.
+fn Screen.press(edit self, keys: Str) -> tui.Frame {
+  @session.send_keys(keys, uses_alt: false)
+  @session.render((edit provider) => with ui.View = edit provider { show(edit @app) })
+}
+
 fn screen_after(keys: Str) -> Text {
-  var app = App.new(), session = ui.Session.new((80, 24))
-  session.send_keys(keys, uses_alt: false)
-  frame = session.render((edit provider) => with ui.View = edit provider { show(edit app) })
-  frame.text()
+  var screen = Screen((80, 24))
+  screen.press(keys).text()
 }
 
 test "it opens on 0.1 in double precision" {
@@ -56,6 +67,43 @@ test "long numbers scroll by rows and by pages, while the bits stay in view" {
 
   bottom = screen_after(huge + page_down.repeat(9))
   expect bottom.contains("Gap down") and bottom.contains("0x7fb999999999999a")
+}
+
+// The rows inside the lower panel, without its border and its scrollbar.
+fn decimal_rows(frame: tui.Frame) -> List<Text> {
+  (_, some(panel)) = frame.text().cut_text("exact decimals") else panic("there's no such panel")
+  rows = panel.lines().filter(line => line.starts_with("│"))
+  rows.map(row => row.replace("│", "").replace("┃", " "))
+}
+
+// Presses j until nothing moves, and returns every row that was in view.
+fn Screen.read_to_end(edit self) -> List<Text> {
+  var in_view = decimal_rows(@press("")), rows = copy in_view
+  loop {
+    next = decimal_rows(@press("j"))
+    if next == in_view { return rows }
+    rows.push(next[next.size - 1])
+    in_view = next
+  }
+}
+
+test "long numbers can be read to their last digit, by scrolling" {
+  // A label is beside its number from 46 columns on.
+  var screen = Screen(each((80, 24), (132, 43), (46, 40), (45, 30)))
+  _ = screen.press(each("5e-324\r", "-1.7976931348623155e308\r", "p-1.2e-38\r"))
+  expected = screen.app.readings.map(reading => reading.label + reading.summary + reading.digits)
+  expect screen.read_to_end().join("").replace(" ", "") == expected.join("").replace(" ", "")
+}
+
+test "paging down and back up passes over no row" {
+  var screen = Screen((80, 24))
+  _ = screen.press("-1.7976931348623155e308\r")
+  rows = screen.read_to_end()
+  for key in [page_up, page_down] {
+    var seen = decimal_rows(screen.press(""))
+    for _ in 0..5 { seen.append(decimal_rows(screen.press(key))) }
+    expect rows.all(row => seen.has(row))
+  }
 }
 
 test "the wheel scrolls the decimals, and doesn't step the value" {
