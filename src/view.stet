@@ -46,7 +46,7 @@ fn number_line(edit app: App) {
     app.draft = none
   } else if is_submitted {
     app.submit_draft()
-    readings_panel.scroll_to_top()
+    if app.draft is none { readings_panel.scroll_to_top() }
   }
 }
 

@@ -138,6 +138,12 @@ test "a new number is shown from the top" {
   expect screen_after("5e-324\r{page_down}1e-300\r") == screen_after("1e-300\r")
 }
 
+test "the decimals stay where they are unless a number is stored" {
+  scrolled = "5e-324\r{page_down}"
+  keys = each("1q\r{escape}", "1{escape}", "  ", "{right}{left}")
+  expect screen_after(scrolled + keys) == screen_after(scrolled)
+}
+
 type Dimension = Int where 1 <= it <= 100
 
 test "any keys can be pressed on a screen of any size" (
