@@ -1,3 +1,4 @@
+import ./float { Precision }
 import ./samples { double, single }
 
 fn draw(value: Float, cursor: Size, columns: Int = 80) -> tui.Frame {
@@ -26,8 +27,53 @@ test "every bit is drawn in its field's color, on a wide screen or a narrow one"
 }
 
 test "the cursor marks its bit and no other" {
-  bit = each(0..32)
-  expect ui.highlighted_text(draw(single(u32(1) << bit), bit)).trim() == "1"
+  precision = each(Precision.all)
+  bit = each(0..precision.width())
+  expect ui.highlighted_text(draw(Float.from_bits(precision, u64(1) << bit), bit)).trim() == "1"
+}
+
+// The panel's title, the row that names the pattern and the row that explains the cursor's bit.
+fn captions(value: Float, cursor: Size = 0) -> (Text, Text, Text) {
+  var text = draw(value, cursor).text()
+  for border in ["╭", "╮", "─", "│"] { text = text.replace(border, "") }
+  rows = text.lines()
+  (rows[0].trim(), rows[3].trim(), rows[4].trim())
+}
+
+test "the title has the precision and every hex digit" {
+  expect captions(single(0x8000_0001)).0 == "single precision, 0x80000001"
+  expect captions(single(1)).0 == "single precision, 0x00000001"
+  expect captions(double(1)).0 == "double precision, 0x0000000000000001"
+}
+
+test "each kind of pattern is named on the screen, with either sign" {
+  (bits, expected) = each(
+    (0x0000_0000, "positive zero"),
+    (0x8000_0000, "negative zero"),
+    (0x007f_ffff, "positive subnormal number: +0.fraction × 2^-126"),
+    (0x8000_0001, "negative subnormal number: -0.fraction × 2^-126"),
+    (0x7f7f_ffff, "positive normal number: +1.fraction × 2^127 (exponent 254 - bias 127)"),
+    (0x8080_0000, "negative normal number: -1.fraction × 2^-126 (exponent 1 - bias 127)"),
+    (0x7f80_0000, "positive infinity"),
+    (0xff80_0000, "negative infinity"),
+    (0x7fc0_002a, "quiet NaN, sign bit clear, payload 0x2a"),
+    (0xffc0_0000, "quiet NaN, sign bit set, payload 0x0"),
+    (0x7fbf_ffff, "signaling NaN, sign bit clear, payload 0x3fffff"),
+    (0xff80_0001, "signaling NaN, sign bit set, payload 0x1"),
+  )
+  expect captions(single(u32(bits))).1 == expected
+}
+
+test "the formula on the screen works out to the machine's value" (bits: u64) {
+  value = F64.from_bits(bits)
+  if value == 0.0 or not value.is_finite() { return }
+
+  (_, some(after_name)) = captions(double(bits)).1.cut_text(": ") else panic("there's no formula")
+  [significand, "×", power, ..] = after_name.words().list() else panic("it isn't a product")
+  whole = significand.trim_suffix(".fraction").to_float() else panic("it isn't a number")
+  exponent = power.trim_prefix("2^").to_int() else panic("it isn't a power of two")
+  fraction = F64(Int(bits & 0xf_ffff_ffff_ffff)) * F64.epsilon()
+  expect (whole.abs() + fraction).copysign(whole) * F64(2).pow(F64(exponent)) == value
 }
 
 test "the formula reads the fields" {
@@ -39,8 +85,10 @@ test "the formula reads the fields" {
 
 test "the bit under the cursor is explained" {
   one = single(0x3f80_0000)
-  expect role_of_bit(one, 30) == "worth 128 in the exponent"
-  expect role_of_bit(one, 22) == "worth 2^-1"
-  expect role_of_bit(double(0), 0) == "worth 2^-1074"
-  expect role_of_bit(single(0x7fc0_0000), 22) == "a NaN's quiet bit"
+  expect captions(one, 31).2 == "bit 31: the sign, 1 for negative"
+  expect captions(one, 30).2 == "bit 30: worth 128 in the exponent"
+  expect captions(one, 22).2 == "bit 22: worth 2^-1"
+  expect captions(double(0), 0).2 == "bit 0: worth 2^-1074"
+  expect captions(single(0x7fc0_0000), 22).2 == "bit 22: a NaN's quiet bit"
+  expect captions(single(0x7fc0_0000), 21).2 == "bit 21: part of a NaN's payload"
 }

@@ -41,6 +41,12 @@ test "Space flips the bit that the cursor has moved to" {
   expect screen_after("{end}{home} ").contains("0xbfb999999999999a")
 }
 
+test "the screen shows the bit that the cursor has moved to" {
+  expect screen_after("").contains("bit 63:")
+  expect screen_after("{end}{left}").contains("bit 1:")
+  expect screen_after("{right}{right}p").contains("bit 29:")
+}
+
 test "Up and Down step to the neighbors" {
   expect screen_after(up).contains("0x3fb999999999999b")
   expect screen_after(down).contains("0x3fb9999999999999")
