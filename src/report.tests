@@ -66,10 +66,81 @@ test "a zero is named with its sign, as a value and as a neighbor" {
   expect summaries(double(1), "5e-324").has("Next down: positive zero")
 }
 
+test "the Typed line says what was typed, with its sign" {
+  (text, expected) = each(
+    ("inf", "infinity"),
+    ("-INF", "-infinity"),
+    ("nan", "NaN"),
+    ("-nan", "-NaN"),
+    ("-0", "-0"),
+    ("-2.50e1", "-25"),
+  )
+  expect readings(single(0), entry(text))[1] == Reading { label: "Typed", digits: expected }
+}
+
+test "a large gap is a positive power of two" {
+  expect summaries(single(0x7f7f_ffff), "1").has("Gap down: 2.028…e31 = 2^104")
+}
+
+// A double holds any single exactly.
+fn on_machine(value: Float) -> F64 {
+  match value.precision {
+    :single => F64(F32.from_bits(u32(value.bits())))
+    :double => F64.from_bits(value.bits())
+  }
+}
+
+fn machine_neighbor(value: Float, direction: Direction) -> F64 {
+  far = if direction == :up { F32.infinity() } else { -F32.infinity() }
+  match value.precision {
+    :single => F64(F32.from_bits(u32(value.bits())).nextafter(far))
+    :double => F64.from_bits(value.bits()).nextafter(F64(far))
+  }
+}
+
+fn labeled(all: [Reading], label: Str) -> Reading {
+  all.first_where(reading => reading.label == label) else panic("there's no line {label}")
+}
+
+test "each line has the number that the machine works out" (value: Float) {
+  direction = each(Direction.all)
+  (here, next) = (on_machine(value), machine_neighbor(value, direction))
+  if not (here.is_finite() and next.is_finite()) { return }
+
+  all = readings(value, entry("0"))
+  expect labeled(all, "Exact value").digits.to_float() == here
+  expect labeled(all, "Next {direction.name}").digits.to_float() == next
+
+  gap = labeled(all, "Gap {direction.name}")
+  (_, some(power)) = gap.summary.cut_text(" = 2^") else panic("there's no power of two")
+  expect gap.digits.to_float() == (next - here).abs()
+  expect power.to_float().map(exponent => F64(2).pow(exponent)) == (next - here).abs()
+}
+
+// Works out a short form from the characters of a number that has no exponent and isn't zero.
+fn cut_off(number: Str, size: Size) -> Text {
+  sign = if number.starts_with("-") { "-" } else { "" }
+  (whole, places) = number.trim_prefix("-").cut('.')
+  all = "{whole}{places else ""}"
+  digits = all.trim_chars("0")
+  exponent = whole.size - 1 - all.bytes.skip(0, "0")
+  kept = "{digits[..1]}.{digits.first_bytes(size)[1..]}"
+  "{sign}{kept.trim_suffix(".")}{if digits.size > size { "…" } else { "" }}e{exponent}"
+}
+
+test "each short form is the start of the number underneath it" (value: Float, exponent: i8) {
+  for reading in readings(value, entry("-1.999999e{exponent}")) {
+    if reading.label == "Typed" or reading.digits[..] is "" | "0" | "-0" { continue }
+    is_value = reading.label == "Exact value" or reading.label.starts_with("Next")
+    expect reading.summary.starts_with(cut_off(reading.digits, if is_value { 18 } else { 4 }))
+  }
+}
+
 test "there's no error only if the values are equal" {
   infinity = single(0x7f80_0000)
   expect error_reading(single(0x3f00_0000), entry("0.50")).summary == no_error
   expect error_reading(infinity, entry("inf")).summary == no_error
+  expect error_reading(single(0xff80_0000), entry("-inf")).summary == no_error
   expect error_reading(infinity, entry("-inf")).summary == "infinite"
   expect error_reading(single(0), entry("inf")).summary == "infinite"
   expect error_reading(single(0), entry("nan")).summary.starts_with("undefined")
