@@ -9,8 +9,7 @@ part rounding_proofs
 // Rounds to the nearest value, with ties to even. As in IEEE 754, a number lands on infinity if it
 // would round to a value beyond the largest finite one.
 pub fn nearest(number: BigDecimal, precision: Precision) -> Float {
-  claim result.precision == precision and result.is_negative == number.is_negative
-  claim is_nearest(result, numerator_of(number, precision), denominator_of(number))
+  claim result.precision == precision and rounds_to(number, result)
 
   // These two are settled first, since an exponent such as 1e999999999's is too large to expand.
   if is_far_too_small(number, precision) {
@@ -32,18 +31,45 @@ pub fn nearest(number: BigDecimal, precision: Precision) -> Float {
 
 // Gives a pattern's value in another precision.
 pub fn convert(value: Float, precision: Precision) -> Float {
-  claim result.precision == precision and result.is_negative == value.is_negative
-  claim if value.precision == precision { result == value }
-  claim if value.is_finite() { not result.is_nan() } else { result.kind() == value.kind() }
+  claim result.precision == precision and converts_to(value, result)
 
   if value.precision == precision { return value }
-  if exact.value_of(value) is some(number) { return nearest(number, precision) }
+  if exact.value_of(value) is some(number) {
+    converted = nearest(number, precision)
+    proof nearest_to_same_ratio(
+      converted,
+      numerator_of(number, precision),
+      denominator_of(number),
+      value.units() * power(2, precision.binary_places()),
+      power(2, value.precision.binary_places()),
+    )
+    return converted
+  }
 
   // A NaN keeps the top of its fraction. If that's all zeros, it would turn into an infinity.
   moved = Precision.double.fraction_bits - Precision.single.fraction_bits
   top = if precision == :single { value.fraction >> moved } else { value.fraction << moved }
   fraction = if value.is_nan() and top == 0 { 1 } else { top }
   Float { ..Float.infinity(precision, value.is_negative), fraction }
+}
+
+// Whether `stored` has the number's sign, and is the nearest value in its precision.
+pub spec fn rounds_to(number: BigDecimal, stored: Float) -> Bool {
+  stored.is_negative == number.is_negative
+    and is_nearest(stored, numerator_of(number, stored.precision), denominator_of(number))
+}
+
+// Whether `converted` is the nearest to `value` that its precision has. An infinity or a NaN stays
+// what it is.
+pub spec fn converts_to(value: Float, converted: Float) -> Bool {
+  if converted.precision == value.precision { return converted == value }
+  if converted.is_negative != value.is_negative { return false }
+  if not value.is_finite() { return converted.kind() == value.kind() }
+  is_nearest(
+    converted,
+    value.units() * power(2, converted.precision.binary_places()),
+    power(2, value.precision.binary_places()),
+  )
 }
 
 // A number's distance from zero, in the precision's smallest subnormals, is the ratio of these two.

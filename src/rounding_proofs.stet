@@ -124,6 +124,35 @@ proof fn cap_wins(
   claim wins(cap, true, other, numerator, denominator)
 }
 
+// What's nearest to a ratio doesn't depend on how the ratio is written.
+proof fn nearest_to_same_ratio(chosen: Float, a: Int, b: Int, c: Int, d: Int) {
+  require b > 0, d > 0, a * d == c * b
+  require is_nearest(chosen, a, b)
+  claim is_nearest(chosen, c, d)
+
+  prove every other: Float {
+    if other.precision == chosen.precision and not other.is_nan() {
+      wins(chosen.units(), chosen.fraction % 2 == 0, other.units(), c, d)
+    }
+  } by {
+    scaling_keeps_winner(chosen.units(), chosen.fraction % 2 == 0, other.units(), a, b, d)
+    scaling_keeps_winner(chosen.units(), chosen.fraction % 2 == 0, other.units(), c, d, b)
+  }
+}
+
+proof fn scaling_keeps_winner(
+  chosen: Int,
+  is_even: Bool,
+  other: Int,
+  numerator: Int,
+  denominator: Int,
+  factor: Int,
+) {
+  require factor > 0
+  claim wins(chosen, is_even, other, numerator * factor, denominator * factor)
+    == wins(chosen, is_even, other, numerator, denominator)
+}
+
 proof fn tiny_lands_on_zero(number: BigDecimal, precision: Precision) {
   require is_far_too_small(number, precision)
   claim is_nearest(

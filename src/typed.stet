@@ -16,12 +16,21 @@ pub fn parse(text: Str) -> Typed? {
 }
 
 pub fn Typed.stored_in(self, precision: Precision) -> Float {
-  claim result.precision == precision
+  claim result.precision == precision and @lands_on(result)
 
   match self {
     :number(number) => rounding.nearest(number, precision)
     :infinity(is_negative) => Float.infinity(precision, is_negative)
     :nan(is_negative) => Float.quiet_nan(precision, is_negative)
+  }
+}
+
+// Whether `stored` is what this should become in that precision.
+pub spec fn Typed.lands_on(self, stored: Float) -> Bool {
+  match self {
+    :number(number) => rounding.rounds_to(number, stored)
+    :infinity(is_negative) => stored.kind() == :infinity and stored.is_negative == is_negative
+    :nan(is_negative) => stored.kind() == :quiet_nan and stored.is_negative == is_negative
   }
 }
 
