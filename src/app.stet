@@ -14,6 +14,8 @@ pub type App {
   // A number that's being typed. While there is one, it gets the keys.
   pub draft: Draft? = none,
 }
+  // The readings are never out of date.
+  claim @readings == report.readings(@inspector.stored, @inspector.typed)
 
 pub data Draft { text: Text, is_refused: Bool = false }
 

@@ -15,13 +15,22 @@ pub type Inspector {
 }
   claim @cursor < @stored.precision.width()
 
+  // Whatever keys were pressed, the value is one rounding away from what was last typed or edited.
+  claim match @edited {
+    some(edited) => rounding.converts_to(edited, @stored)
+    none => @typed.lands_on(@stored)
+  }
+
 // Starts in double precision, with the cursor on the sign.
 pub fn Inspector.new(typed: Typed) -> Inspector {
+  claim result.typed == typed and result.edited is none and result.stored.precision == :double
+
   Inspector { typed, stored: typed.stored_in(:double), cursor: Precision.double.width() - 1 }
 }
 
 pub fn Inspector.enter(edit self, typed: Typed) {
   claim @typed == typed and @edited is none and @stored == typed.stored_in(old @stored.precision)
+  claim @cursor == old @cursor
 
   @stored = typed.stored_in(@stored.precision)
   @typed = typed
@@ -30,11 +39,15 @@ pub fn Inspector.enter(edit self, typed: Typed) {
 
 // A positive distance is to the left. The cursor stops at either end.
 pub fn Inspector.move_cursor(edit self, distance: i8) {
+  claim @typed == old @typed and @stored == old @stored and @edited == old @edited
+
   @cursor = (@cursor + distance).clamp(0, @stored.precision.width() - 1)
 }
 
 pub fn Inspector.flip(edit self) {
   claim (@stored.bits() ^ (old @stored).bits()) == u64(1) << @cursor
+  claim @stored.precision == old @stored.precision and @edited == @stored
+  claim @typed == old @typed and @cursor == old @cursor
 
   @stored = @stored.flipped(@cursor)
   @edited = @stored
@@ -42,6 +55,13 @@ pub fn Inspector.flip(edit self) {
 
 // Does nothing if there's no neighbor that way.
 pub fn Inspector.step(edit self, direction: Direction) {
+  claim match neighbor(old @stored, direction) {
+    some(next) => @stored == next and @edited == next
+    none => @stored == old @stored and @edited == old @edited
+  }
+
+  claim @typed == old @typed and @cursor == old @cursor
+
   @stored = neighbor(@stored, direction) else return
   @edited = @stored
 }
@@ -50,6 +70,7 @@ pub fn Inspector.switch_precision(edit self) {
   // It starts again from what was typed or edited, so nothing is ever rounded twice.
   claim @stored.precision != old @stored.precision
   claim @typed == old @typed and @edited == old @edited
+  claim @stored.precision.field_at(@cursor) == (old @stored.precision).field_at(old @cursor)
   claim @stored == match @edited {
     some(edited) => rounding.convert(edited, @stored.precision)
     none => @typed.stored_in(@stored.precision)
