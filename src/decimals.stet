@@ -2,6 +2,8 @@
 import big { Integer, Nat, power }
 import system
 
+part decimals_proofs
+
 // The number `digits` × 10^`exponent`. A zero keeps its sign.
 pub data BigDecimal { is_negative: Bool, digits: Nat, exponent: Integer }
 
@@ -36,14 +38,18 @@ pub fn BigDecimal.minus(self, other: BigDecimal) -> BigDecimal? {
       and difference.count_of(exponent) == @count_of(exponent) - other.count_of(exponent)
   }
 
+  claim if result is none { @dwarfs(other) or other.dwarfs(self) }
+
   // A zero's exponent means nothing, and may be huge.
   if other.digits.is_zero() { return self }
   if @digits.is_zero() {
     return BigDecimal { ..other, is_negative: not other.is_negative }
   }
 
-  apart = try @exponent.sub(other.exponent).to_int()
+  proof dwarfs_if_far_above(self, other)
+  proof dwarfs_if_far_above(other, self)
   limit = max_zeros + @digits.bit_length() + other.digits.bit_length()
+  apart = try @exponent.sub(other.exponent).to_int()
   if not (-limit <= apart <= limit) { return none }
 
   difference = @shifted(max(apart, 0)).sub(other.shifted(max(-apart, 0)))
@@ -68,6 +74,12 @@ spec fn BigDecimal.is_multiple_of(self, exponent: Int) -> Bool {
 spec fn BigDecimal.count_of(self, exponent: Int) -> Int {
   count = @digits.value() * power(10, @exponent.value() - exponent)
   if @is_negative { -count } else { count }
+}
+
+// Whether this is over 10^2000 times the size of `other`, which isn't zero.
+spec fn BigDecimal.dwarfs(self, other: BigDecimal) -> Bool {
+  apart = @exponent.value() - other.exponent.value()
+  apart >= 2_000 and 0 < other.digits.value() < @digits.value() * power(10, apart - 2_000)
 }
 
 // A number's digits from its first to its last that isn't 0, and the first one's power of ten.

@@ -84,6 +84,11 @@ test "a difference is written out as long as its terms are" {
   expect difference("1.{zeros}1", "1") == "1e-9001"
 }
 
+test "numbers that are 2,000 places apart are still subtracted" {
+  expect difference("1", "1e-2000") == "0." + "9".repeat(2_000)
+  expect difference("1", "1e2000") == "-" + "9".repeat(2_000)
+}
+
 test "numbers of wildly different sizes aren't subtracted, unless one is zero" {
   expect difference("1", "1e-999999999") is none
   expect difference("1e99999999999999999999", "1") is none

@@ -1,6 +1,6 @@
 // Finds the float that a decimal number lands on, in exact integer arithmetic.
 import big { Integer, Nat, is_rounded_quotient, power }
-import ./decimals { BigDecimal }
+import ./decimals { BigDecimal, tens_outgrow_twos }
 import ./exact
 import ./float { Float, Precision, units_grow }
 

@@ -202,5 +202,3 @@ proof fn infinity_is_nearest(infinity: Float, whole: Int) {
     units_grow(other, infinity)
   }
 }
-
-proof fn tens_outgrow_twos(n: Int) { claim power(2, n) <= power(10, n) }
