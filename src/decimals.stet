@@ -1,6 +1,7 @@
 // Decimal numbers of any size, which are read and written without losing a digit.
 import big { Integer, Nat, power }
 import system
+import ./numerals { Numeral, are_digits, is_sign }
 
 part decimals_proofs
 
@@ -18,14 +19,41 @@ pub fn split_sign(text: Str) -> (Bool, Str) {
 
 // Reads a number such as 12, -0.5, .5, 5. or 6.02E+23.
 pub fn parse(text: Str) -> BigDecimal? {
+  // Every numeral is read, as just what it says, and nothing else is.
+  claim every numeral: Numeral {
+    if numeral.is_written(text.lower_ascii()) {
+      result is some(number) and numeral.is_read_as(number)
+    }
+  } by {
+    if numeral.is_written(text.lower_ascii()) { pieces_are_unique(numeral, text.lower_ascii()) }
+  }
+
+  claim if result is not none {
+    any numeral: Numeral { numeral.is_written(text.lower_ascii()) }
+  }
+
   lowercase = text.lower_ascii()
+  proof pieces_make_text(lowercase)
+  spec pieces = pieces_of(lowercase)
   (is_negative, unsigned) = split_sign(lowercase)
   (mantissa, exponent_text) = unsigned.cut('e')
   (whole, after_point) = mantissa.cut('.')
   places = after_point else ""
+  prove is_negative == (pieces.sign == "-") and whole == pieces.whole and places == pieces.places
   digits = try Nat.parse_decimal("{whole}{places}", system.no_limit)
-  exponent = try Integer.parse_decimal(exponent_text else "0", system.no_limit)
+  exponent = if exponent_text is some(written) {
+    try parse_exponent(written)
+  } else {
+    Integer.from_int(0)
+  }
+
   BigDecimal { is_negative, digits, exponent: exponent.sub_int(places.size) }
+}
+
+// `Integer.parse_decimal` does the same, but makes no claim about a + or leading zeros.
+fn parse_exponent(text: Str) -> Integer? {
+  (is_negative, digits) = split_sign(text)
+  Integer.from_sign_and_magnitude(is_negative, try Nat.parse_decimal(digits, system.no_limit))
 }
 
 // Returns none if the two are so far apart in size that the answer would be mostly filler, as the

@@ -11,6 +11,8 @@ test "a number is read in any of its usual forms, and written plainly" {
     ("6.02E+23", "602000000000000000000000"),
     ("1234e-2", "12.34"),
     ("1.5e-3", "0.0015"),
+    ("1e-007", "0.0000001"),
+    ("1e-0", "1"),
     ("0e99", "0"),
     ("-0.00", "-0"),
   )
