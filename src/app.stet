@@ -40,6 +40,16 @@ pub fn App.apply(edit self, action: Action) {
 
 // A draft that isn't a number stays open, to be corrected.
 pub fn App.submit_draft(edit self) {
+  claim if old @draft is some(submitted) {
+    match typed.parse(submitted.text) {
+      some(wanted) =>
+        @draft is none and @inspector.typed == wanted and wanted.lands_on(@inspector.stored)
+      none => @draft is some(kept) and kept.text == submitted.text and @inspector == old @inspector
+    }
+  }
+
+  claim @inspector.stored.precision == old @inspector.stored.precision
+
   edit draft = @draft else panic("nothing is being typed")
   number = typed.parse(draft.text) else {
     draft.is_refused = true
