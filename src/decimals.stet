@@ -133,7 +133,7 @@ fn Significant.scientific(self, max_digits: Size) -> Text {
 // Returns none if that would take too many zeros.
 fn Significant.positional(self) -> Text? {
   exponent = try @exponent.to_int()
-  if not -max_zeros <= exponent <= max_zeros + @digits.size { return none }
+  if not -max_zeros <= exponent < max_zeros + @digits.size { return none }
 
   whole_size = exponent + 1
   if whole_size <= 0 { return "0." + "0".repeat(-whole_size) + @digits }

@@ -45,9 +45,10 @@ test "anything else is refused" {
 }
 
 test "a number that's far out of any float's range keeps its exponent" {
-  expect number("1e2001").in_full() == "1" + "0".repeat(2001)
-  expect number("1e2002").in_full() == "1e2002"
+  expect number("1e2000").in_full() == "1" + "0".repeat(2000)
+  expect number("1e2001").in_full() == "1e2001"
   expect number("1e-2000").in_full() == "0." + "0".repeat(1999) + "1"
+  expect number("1e-2001").in_full() == "1e-2001"
   expect number("-12.50e-99999999999999999999").in_full() == "-1.25e-99999999999999999998"
 }
 
