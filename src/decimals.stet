@@ -1,7 +1,7 @@
 // Decimal numbers of any size, which are read and written without losing a digit.
 import big { Integer, Nat, power }
 import system
-import ./numerals { Numeral, are_digits, is_sign }
+import ./numerals { Numeral, are_digits, is_same_amount, spells }
 
 part decimals_proofs
 
@@ -112,32 +112,58 @@ spec fn BigDecimal.dwarfs(self, other: BigDecimal) -> Bool {
 
 // A number's digits from its first to its last that isn't 0, and the first one's power of ten.
 type Significant { digits: Text, exponent: Integer }
+  claim are_digits(@digits)
+
+spec fn Significant.value(self) -> Int { value_of_digits(@digits, 10) }
+spec fn Significant.last_place(self) -> Int { @exponent.value() - (@digits.size - 1) }
 
 fn BigDecimal.significant(self) -> Significant {
-  all = @digits.decimal()
-  last = all.bytes.find_last_where(digit => digit != '0')
-    else return Significant { digits: "0", exponent: Integer.from_int(0) }
+  claim is_same_amount(result.value(), result.last_place(), @digits.value(), @exponent.value())
 
+  all = @digits.decimal()
+  proof decimal_back(@digits.value())
+  last = all.bytes.find_last_where(digit => digit != '0') else {
+    proof leading_zeros_add_nothing(all, [])
+    return Significant { digits: "0", exponent: Integer.from_int(0) }
+  }
+
+  proof trailing_zeros_multiply(all[..last + 1], all[last + 1..])
+  prove all[..last + 1] + all[last + 1..] == all
   Significant { digits: all[..last + 1], exponent: @exponent.add_int(all.size - 1) }
 }
 
 fn Significant.scientific(self, max_digits: Size) -> Text {
   require max_digits >= 1
+  claim if max_digits >= @digits.size { spells_unsigned(result, @value(), @last_place()) }
 
+  proof scientific_spells(@digits, @exponent.value())
   shown = @digits.first_bytes(max_digits)
   point = if shown.size > 1 { "." } else { "" }
   ellipsis = if shown.size < @digits.size { "…" } else { "" }
-  "{shown[..1]}{point}{shown[1..]}{ellipsis}e{@exponent}"
+  "{shown[..1]}{point}{shown[1..]}{ellipsis}e{@exponent.decimal()}"
 }
 
 // Returns none if that would take too many zeros.
 fn Significant.positional(self) -> Text? {
+  claim if result is some(text) { spells_unsigned(text, @value(), @last_place()) }
+
   exponent = try @exponent.to_int()
   if not -max_zeros <= exponent < max_zeros + @digits.size { return none }
 
   whole_size = exponent + 1
-  if whole_size <= 0 { return "0." + "0".repeat(-whole_size) + @digits }
-  if whole_size >= @digits.size { return @digits + "0".repeat(whole_size - @digits.size) }
+  if whole_size <= 0 {
+    zeros = "0".repeat(-whole_size)
+    proof fraction_spells(zeros, @digits)
+    return "0.{zeros}{@digits}"
+  }
+
+  if whole_size >= @digits.size {
+    zeros = "0".repeat(whole_size - @digits.size)
+    proof whole_spells(@digits, zeros)
+    return @digits + zeros
+  }
+
+  proof mixed_spells(@digits, whole_size)
   "{@digits[..whole_size]}.{@digits[whole_size..]}"
 }
 
@@ -147,8 +173,12 @@ fn BigDecimal.sign(self) -> Str {
 
 // Writes every digit, with no zeros at the end of a fraction.
 pub fn BigDecimal.in_full(self) -> Text {
+  claim spells(result, self)
+
   significant = @significant()
-  "{@sign()}{significant.positional() else significant.scientific(significant.digits.size)}"
+  unsigned = significant.positional() else significant.scientific(significant.digits.size)
+  proof signed_spells(self, unsigned, significant.value(), significant.last_place())
+  "{@sign()}{unsigned}"
 }
 
 // Writes the first digits and an exponent, as in 5.551…e-18. The digits are cut off and never

@@ -1,5 +1,6 @@
 // What a decimal number's text means. The claims on reading and on writing are both stated in these
 // terms, and nothing here is run.
+import big { power }
 import ./decimals { BigDecimal }
 
 // The pieces of a text such as -6.02e+23, in order. One that's left out is empty.
@@ -50,4 +51,23 @@ pub spec fn Numeral.is_read_as(self, number: BigDecimal) -> Bool {
   number.is_negative == (@sign == "-")
     and number.digits.value() == @digits()
     and number.exponent.value() == @last_place()
+}
+
+// Whether the text is a numeral for exactly this number. It may have more zeros, or fewer.
+pub spec fn spells(text: [u8], number: BigDecimal) -> Bool {
+  any numeral: Numeral {
+    numeral.is_written(text)
+      and number.is_negative == (numeral.sign == "-")
+      and is_same_amount(
+        numeral.digits(),
+        numeral.last_place(),
+        number.digits.value(),
+        number.exponent.value(),
+      )
+  }
+}
+
+// Whether a × 10^m = b × 10^n. A power whose exponent is negative counts as 1.
+pub spec fn is_same_amount(a: Int, m: Int, b: Int, n: Int) -> Bool {
+  a * power(10, m - n) == b * power(10, n - m)
 }
