@@ -4,6 +4,7 @@ import ./decimals { BigDecimal }
 import ./exact
 import ./float { Float }
 import ./neighbors { Direction, neighbor }
+import ./numerals { spells }
 import ./typed { Typed }
 
 // `summary` is a short line. `digits` is the number in full, of any length. Either may be empty.
@@ -14,12 +15,21 @@ const value_digits = 18
 const distance_digits = 4
 
 pub fn readings(stored: Float, typed: Typed) -> List<Reading> {
+  claim result.map(reading => reading.label)
+    == ["Exact value", "Typed", "Error", "Next up"]
+      + (if neighbor(stored, :up) is none { [] } else { ["Gap up"] })
+      + ["Next down"]
+      + (if neighbor(stored, :down) is none { [] } else { ["Gap down"] })
+  claim every reading in result { has_right_digits(reading, stored, typed) }
+
   [value_reading("Exact value", stored), typed_reading(typed), error_reading(stored, typed)]
     + side_readings(stored, :up)
     + side_readings(stored, :down)
 }
 
 fn value_reading(label: Str, value: Float) -> Reading {
+  claim result.label == label and shows_value(result.digits, value)
+
   number = exact.value_of(value) else return Reading { label, summary: value.name() }
   summary = if value.kind() == :zero {
     value.name()
@@ -44,6 +54,8 @@ const error_label = "Error"
 const no_error = "none: the stored value is exactly what was typed"
 
 fn error_reading(stored: Float, typed: Typed) -> Reading {
+  claim result.label == "Error" and shows_error(result.digits, stored, typed)
+
   if typed is :number(wanted) and exact.value_of(stored) is some(number) {
     return finite_error_reading(number, wanted)
   }
@@ -99,5 +111,43 @@ fn gap_reading(stored: Float, direction: Direction) -> Reading {
     label,
     summary: "{gap.size.in_brief(distance_digits)} = 2^{gap.power_of_two}",
     digits: gap.size.in_full(),
+  }
+}
+
+// Whether a line's digits are exactly the number that its label promises.
+spec fn has_right_digits(reading: Reading, stored: Float, typed: Typed) -> Bool {
+  match reading.label {
+    "Exact value" => shows_value(reading.digits, stored)
+    "Typed" => match typed {
+      :number(wanted) => spells(reading.digits, wanted)
+      else => typed.is_written(reading.digits.lower_ascii())
+    }
+    "Error" => shows_error(reading.digits, stored, typed)
+    "Next up" => shows_value(reading.digits, neighbor(stored, :up))
+    "Next down" => shows_value(reading.digits, neighbor(stored, :down))
+    "Gap up" => shows(reading.digits, exact.gap(stored, :up)?.size)
+    "Gap down" => shows(reading.digits, exact.gap(stored, :down)?.size)
+    else => false
+  }
+}
+
+// Where there's no number, there are no digits.
+spec fn shows(digits: [u8], number: BigDecimal?) -> Bool {
+  if number is some(found) { spells(digits, found) } else { digits == "" }
+}
+
+spec fn shows_value(digits: [u8], value: Float?) -> Bool {
+  shows(digits, if value is some(found) { exact.value_of(found) } else { none })
+}
+
+spec fn shows_error(digits: [u8], stored: Float, typed: Typed) -> Bool {
+  (some(number), :number(wanted)) = (exact.value_of(stored), typed) else return digits == ""
+  match number.minus(wanted) {
+    some(error) => if error.digits.value() == 0 { digits == "" } else { spells(digits, error) }
+    none => any left: Text {
+      any right: Text {
+        digits == left + " - (" + right + ")" and spells(left, number) and spells(right, wanted)
+      }
+    }
   }
 }
