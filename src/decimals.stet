@@ -122,13 +122,10 @@ fn BigDecimal.significant(self) -> Significant {
 
   all = @digits.decimal()
   proof decimal_back(@digits.value())
-  last = all.bytes.find_last_where(digit => digit != '0') else {
-    proof leading_zeros_add_nothing(all, [])
-    return Significant { digits: "0", exponent: Integer.from_int(0) }
-  }
+  last = all.bytes.find_last_where(digit => digit != '0')
+    else return Significant { digits: "0", exponent: Integer.from_int(0) }
 
   proof trailing_zeros_multiply(all[..last + 1], all[last + 1..])
-  prove all[..last + 1] + all[last + 1..] == all
   Significant { digits: all[..last + 1], exponent: @exponent.add_int(all.size - 1) }
 }
 
