@@ -26,6 +26,10 @@ test "every bit is drawn in its field's color, on a wide screen or a narrow one"
   expect drawn.join("") == value.bits().to_radix(2, value.precision.width())
 }
 
+test "each field is headed by its name" {
+  expect draw(single(0), 0).text().contains("sign exponent fraction")
+}
+
 test "the cursor marks its bit and no other" {
   precision = each(Precision.all)
   bit = each(0..precision.width())
@@ -81,6 +85,7 @@ test "the formula reads the fields" {
     == ": +1.fraction × 2^-4 (exponent 1019 - bias 1023)"
   expect formula(single(0x8000_0001)) == ": -0.fraction × 2^-126"
   expect formula(single(0x7fc0_002a)) == ", payload 0x2a"
+  expect formula(double(0x7fff_ffff_ffff_ffff)) == ", payload 0x7ffffffffffff"
 }
 
 test "the bit under the cursor is explained" {

@@ -37,6 +37,15 @@ test "the cursor stops at the ends, and stays in its field when the precision ch
   expect inspector.cursor == in_single
 }
 
+test "the cursor keeps its place from the left of its field, going from single to double" {
+  (distance, in_double) = each((0, 63), (-1, 62), (-8, 55), (-9, 51), (-31, 29))
+  var inspector = Inspector.new(entry("1"))
+  inspector.switch_precision()
+  inspector.move_cursor(i8(distance))
+  inspector.switch_precision()
+  expect inspector.cursor == in_double
+}
+
 type Action = enter(digits: Int, exponent: i8) | move(i8) | flip | step(Direction) | switch
 
 test "switching there and back never loses a bit" (actions: List<Action>) {

@@ -66,6 +66,19 @@ test "a zero is named with its sign, as a value and as a neighbor" {
   expect summaries(double(1), "5e-324").has("Next down: positive zero")
 }
 
+test "a subnormal is named with its sign, as a value and as a neighbor" {
+  expect summaries(single(0x8000_0001), "0")[0]
+    == "Exact value: -1.40129846432481707…e-45, a negative subnormal number"
+  expect summaries(single(0x0080_0000), "0")
+    .has("Next down: 1.17549421069244107…e-38, a positive subnormal number")
+}
+
+test "positive infinity is named as a neighbor, and has nothing above it" {
+  expect summaries(single(0x7f7f_ffff), "0").has("Next up: positive infinity")
+  expect summaries(single(0x7f80_0000), "0")
+    .has("Next up: none: nothing lies beyond positive infinity")
+}
+
 test "the Typed line says what was typed, with its sign" {
   (text, expected) = each(
     ("inf", "infinity"),

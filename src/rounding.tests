@@ -80,3 +80,8 @@ test "a NaN is converted to a NaN of the same kind" {
   expect convert(double(0xfff8_0000_2000_0001), :single) == single(0xffc0_0001)
   expect convert(double(0x7ff0_0000_0000_0001), :single) == single(0x7f80_0001)
 }
+
+test "a single NaN comes back from a double with every bit" {
+  nan = single(0x7f80_0000 | (u32(1) << each(0..23)))
+  expect convert(convert(nan, :double), :single) == nan
+}

@@ -112,6 +112,11 @@ test "paging down and back up passes over no row" {
   }
 }
 
+test "the lines below a very long typed number can be reached" {
+  pasted = "\x1b[200~0.{"3".repeat(15_000)}\x1b[201~\r"
+  expect screen_after(pasted + page_down.repeat(50)).contains("Gap down")
+}
+
 test "the wheel scrolls the decimals, and doesn't step the value" {
   screen = screen_after("{right} \x1b[<65;30;12M")
   expect not screen.contains("Exact value") and screen.contains("0x7fb999999999999a")
@@ -124,6 +129,11 @@ test "a number is typed with no key before it, and stored at Enter" {
   expect screen_after("p.5\r").contains("single precision, 0x3f000000")
   expect screen_after("inf\r").contains("positive infinity")
   expect screen_after("NaN\r").contains("quiet NaN")
+}
+
+test "every character that can begin a number does" {
+  first = each("0123456789.+-iInN".char_list())
+  expect screen_after("{first}").contains("Number: {first}")
 }
 
 test "a number can be pasted" {
