@@ -10,10 +10,18 @@ pub table Precision | exponent_bits: Size | fraction_bits: Size {
 pub fn Precision.width(self) -> Size { 1 + @exponent_bits + @fraction_bits }
 
 // The exponent field of infinities and NaNs, which is all ones.
-pub fn Precision.special_exponent(self) -> Size { (1 << @exponent_bits) - 1 }
+pub fn Precision.special_exponent(self) -> Size {
+  claim result == if self == :single { 0xff } else { 0x7ff }
+
+  (1 << @exponent_bits) - 1
+}
 
 // The 1 that a normal number has above its fraction, and doesn't store.
-pub fn Precision.hidden_bit(self) -> Size { 1 << @fraction_bits }
+pub fn Precision.hidden_bit(self) -> Size {
+  claim result == if self == :single { 1 << 23 } else { 1 << 52 }
+
+  1 << @fraction_bits
+}
 
 // The fraction's top bit, which makes a NaN quiet.
 pub fn Precision.quiet_bit(self) -> Size { @hidden_bit() / 2 }
@@ -78,6 +86,11 @@ pub fn Float.from_bits(precision: Precision, bits: u64) -> Float {
 }
 
 pub fn Float.bits(self) -> u64 {
+  claim result == match @precision {
+    :single => (Int(@is_negative) << 31) + (@exponent << 23) + @fraction
+    :double => (Int(@is_negative) << 63) + (@exponent << 52) + @fraction
+  }
+
   sign: u64 = if @is_negative { 1 << (@precision.width() - 1) } else { 0 }
   sign | (u64(@exponent) << @precision.fraction_bits) | u64(@fraction)
 }
@@ -129,9 +142,17 @@ spec fn kind_of_bits(precision: Precision, bits: u64) -> Kind {
   }
 }
 
-pub fn Float.is_nan(self) -> Bool { @kind() is :quiet_nan | :signaling_nan }
+pub fn Float.is_nan(self) -> Bool {
+  claim result == (@exponent == @precision.special_exponent() and @fraction != 0)
 
-pub fn Float.is_finite(self) -> Bool { @kind() is :zero | :subnormal | :normal }
+  @kind() is :quiet_nan | :signaling_nan
+}
+
+pub fn Float.is_finite(self) -> Bool {
+  claim result == (@exponent != @precision.special_exponent())
+
+  @kind() is :zero | :subnormal | :normal
+}
 
 pub fn Float.name(self) -> Text {
   sign = if @is_negative { "negative" } else { "positive" }
