@@ -36,16 +36,31 @@ Type a number such as `0.1`, `-2.5e-7`, `inf` or `nan`, and press Enter. It may 
 To select digits with the mouse, most terminals need Shift held down.
 
 ## What's proved
-These hold for every pattern and every decimal number, in both precisions, whenever the calculation returns.
+These hold for every pattern and every text, in both precisions, whenever the calculation returns. They rest on the claims of Stet's `big` and standard libraries.
 
-- A decimal number lands on the nearest value, with its own sign, and a tie goes to the even one. As in IEEE 754, infinity counts as lying one gap beyond the largest finite number.
-- The decimal number that's worked out for a finite pattern is exactly its value.
-- A neighbor is on the right side, with no value in between. Only a NaN, or an infinity in its own direction, has none.
-- A gap between finite neighbors is exactly their difference, both as a decimal and as a power of two.
-- When two decimal numbers are subtracted to give the error, the answer is exact.
-- Each pattern is classed as zero, subnormal, normal, infinity, quiet NaN or signaling NaN just as IEEE 754 classes it.
+What you type:
+- A decimal number is read as exactly what it says, however long it is, and so are `inf`, `infinity` and `nan`, with their signs. Anything else is refused, and leaves the value alone. src/numerals.stet says what counts as a decimal number.
+- The number lands on the nearest value, with its own sign, and a tie goes to the even one. As in IEEE 754, infinity counts as lying one gap beyond the largest finite number.
+- After any flips, steps and switches of precision, the stored value is the nearest to what was last typed or edited, so nothing is rounded twice. An edited pattern comes back whole in its own precision, and in the other an infinity or a NaN keeps its kind and its sign.
+
+What you edit:
 - A flip changes the bit under the cursor and no other, and the cursor is always on a bit.
-- Switching precision starts again from what was last typed or edited, and not from an earlier rounding of it.
+- A step goes to the neighbor, or does nothing if there's none.
+- A neighbor is on the right side, with no value in between. Only a NaN, or an infinity in its own direction, has none.
+
+What you read:
+- The lines of exact decimals are always about the current value and what was last typed.
+- The number that's written in full on each line is exactly what its label says: the stored value, what was typed, the error, a neighbor or the gap to it. A line has no digits if there's no such finite number, or if the error is zero.
+- The error is written as the two exact terms of a subtraction only if one is over 10^2000 times the size of the other.
+- Each pattern is classed as zero, subnormal, normal, infinity, quiet NaN or signaling NaN just as IEEE 754 classes it.
+
+The proofs begin at the text that's submitted, or the action that a key stands for, and end at the text of those lines.
 
 ## What's only tested
-Reading the typed text as a decimal number, writing a decimal number as text, the wording of names, which number goes on which line, the keys, the drawing, and that nothing panics. test/compare.py types some 340 numbers into the built program, including ties and near ties, and compares each number that's written in full with Python's. Indexes, overflow and the rounding's own assumptions are checked at run time where the compiler can't rule them out.
+- **The summaries above the digits:** the short forms such as 5.551…e-18, the names, "above" and "below", and a gap's power of two. That power is proved where it's worked out, but not where it's written. Tests compare it with the machine's own arithmetic, and each short form with the digits underneath it.
+- **The drawing.** Tests scroll through long numbers on screens of four sizes, from 45 columns up, and read back every digit. They also read the bits, the names and the formula off the bits panel. On a screen that's only about 20 columns wide or 12 rows high, the decimals have no room.
+- **The keys:** which action each stands for, how far the cursor moves, and how typing or pasting builds the text.
+- **Smaller rules:** the payload of a typed or converted NaN, the sign of a zero that's stepped onto, and when a number is written with an exponent.
+- **That nothing panics.** Indexes, overflow and the rounding's own assumptions are checked at run time where the compiler can't rule them out.
+
+test/compare.py also types some 340 numbers into the built program, including ties and near ties, and compares each number that's written in full with Python's.
