@@ -88,6 +88,8 @@ proof fn rounded_beats_float(
   if other.scale() >= scale {
     multiple = other.significand() * power(2, other.scale() - scale)
     big.exponents_add(2, other.scale() - scale, scale)
+
+    // So the other float is one of the multiples that the rounding chose among.
     prove other.units() == multiple * step
     rounded_beats_multiple(significand, multiple, step, numerator, denominator)
   } else {
