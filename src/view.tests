@@ -136,6 +136,11 @@ test "every character that can begin a number does" {
   expect screen_after("{first}").contains("Number: {first}")
 }
 
+test "a typographic minus or a decimal comma is refused, and not dropped" {
+  screen = screen_after(each("−1.5\r", ",5\r"))
+  expect screen.contains("That isn't a number") and screen.contains("0x3fb999999999999a")
+}
+
 test "a number can be pasted" {
   expect screen_after("\x1b[200~1e23\n\x1b[201~\r").contains("99999999999999991611392")
 }
