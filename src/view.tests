@@ -145,6 +145,15 @@ test "a number can be pasted" {
   expect screen_after("\x1b[200~1e23\n\x1b[201~\r").contains("99999999999999991611392")
 }
 
+test "typing a text does just what pasting it does" (drawn: Char, ascii: u8) {
+  // Space and the ASCII letters are kept for shortcuts, and control characters are other keys.
+  first = each(drawn, Char(ascii % 128))
+  if first is '\x00'..=' ' | '\x7f'..='\u{9f}' | 'a'..='z' | 'A'..='Z' { return }
+
+  text = "{first}15"
+  expect screen_after("{text}\r") == screen_after("\x1b[200~{text}\x1b[201~\r")
+}
+
 test "a mistake is refused, and can be corrected" {
   expect screen_after("1q\r").contains("That isn't a number")
   expect not screen_after("1q\r{backspace}").contains("That isn't a number")
