@@ -18,6 +18,7 @@
 - After a flip or a step, switching precision converts the edited pattern. Switching back restores every bit of it.
 - A converted NaN keeps its sign and the top of its fraction, and stays quiet or signaling. If none of its set bits survive, its lowest bit is set, so that it's still a NaN.
 - A typed `nan` is the quiet NaN with no payload. Words and the `e` may be in either case. Hexadecimal and digit separators are refused.
+- Any character but Space or an ASCII letter begins a number, as `i` and `n` do. So `,5`, or `−1` with a typographic minus, is refused whole. A letter that isn't a shortcut does nothing.
 - The two zeros aren't each other's neighbors: both lie between the smallest subnormals. A step onto zero, or a number that rounds to it, keeps its sign.
 - A step with no neighbor to go to does nothing.
 - The cursor stops at either end. When the precision changes, it stays as far from the left of its field as it can.

@@ -5,9 +5,6 @@ import ./app { App, Draft }
 import ./bits_panel
 import ./readings_panel
 
-// Each of these can begin a number, "inf" or "nan", so none can be a shortcut.
-const number_starts = "0123456789.+-iInN"
-
 const inspecting_help: List<(Text, Text)> = [
   ("←→", "move"),
   ("Space", "flip"),
@@ -65,7 +62,7 @@ fn handle_keys(edit app: App) {
 
   ui.on_event(event => {
     text = match event {
-      :key(:char(first), :plain) if number_starts.contains("{first}") => "{first}"
+      :key(:char(first), :plain) if begins_draft(first) => "{first}"
       :paste(pasted) => "{pasted.trim()}"
       else => return false
     }
@@ -73,6 +70,14 @@ fn handle_keys(edit app: App) {
     app.draft = Draft { text }
     true
   })
+}
+
+// Letters are kept for shortcuts, except the first of "inf" and "nan". Any other character is left
+// for the parser to judge, since ignoring the first key of ",5" would store 5.
+table begins_draft(key: Char) -> Bool {
+  'i' or 'I' or 'n' or 'N' => true
+  'a'..='z' or 'A'..='Z'   => false
+  else                     => true
 }
 
 // `ui.key_help` gives each key an entry of its own, which wouldn't fit in 80 columns.

@@ -136,6 +136,8 @@ test "every character that can begin a number does" {
   expect screen_after("{first}").contains("Number: {first}")
 }
 
+test "a stray letter does nothing" { expect screen_after(each("h", "Q")) == screen_after("") }
+
 test "a typographic minus or a decimal comma is refused, and not dropped" {
   screen = screen_after(each("−1.5\r", ",5\r"))
   expect screen.contains("That isn't a number") and screen.contains("0x3fb999999999999a")
