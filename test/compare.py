@@ -12,12 +12,17 @@ import select
 import struct
 import subprocess
 import termios
+import time
 from decimal import Decimal
 
 # The screen is wide enough that no float's digits wrap.
 COLUMNS, ROWS = 1200, 30
 DIGITS_COLUMN = 15
 LONG_NUMBER_DIGITS = 100_000
+
+# This is more than the 16 MiB that term_ui delivers as one event, unless it's told otherwise.
+HUGE_PASTE_DIGITS = 24_000_000
+SECONDS_TO_SEND = 60
 
 decimal.getcontext().prec = 2 * LONG_NUMBER_DIGITS
 decimal.getcontext().traps[decimal.Inexact] = True
@@ -41,8 +46,12 @@ class Terminal:
 
     def send(self, keys):
         # It keeps reading, since the program takes no keys while it waits to write a frame.
-        data = keys.encode()
+        data = memoryview(keys.encode())
+        deadline = time.monotonic() + SECONDS_TO_SEND
         while data:
+            if time.monotonic() > deadline:
+                self.program.kill()
+                raise SystemExit(f"the program still hasn't read the last {len(data)} bytes")
             if select.select([self.keyboard], [self.keyboard], [])[0]:
                 self.read()
             else:
@@ -149,6 +158,10 @@ def main():
     # The very last digit of a long paste decides this tie.
     terminal.send(f"\x1b[200~16777217.{'0' * LONG_NUMBER_DIGITS}1\x1b[201~\r")
     terminal.wait_for(lambda lines: "0x4b800001 " in lines[1], "the long number to round up")
+
+    # Both ends of a huge paste arrive. Its middle is zeros, which are quick to work with.
+    terminal.send(f"\x1b[200~-{'0' * HUGE_PASTE_DIGITS}2.5\x1b[201~\r")
+    terminal.wait_for(lambda lines: "0xc0200000 " in lines[1], "the huge paste to be -2.5")
     terminal.quit()
 
 
