@@ -155,13 +155,13 @@ def main():
     for text in samples(rng, nearest_single, -44, 37):
         check(terminal, text, nearest_single)
 
-    # The very last digit of a long paste decides this tie.
-    terminal.send(f"\x1b[200~16777217.{'0' * LONG_NUMBER_DIGITS}1\x1b[201~\r")
-    terminal.wait_for(lambda lines: "0x4b800001 " in lines[1], "the long number to round up")
-
     # Both ends of a huge paste arrive. Its middle is zeros, which are quick to work with.
     terminal.send(f"\x1b[200~-{'0' * HUGE_PASTE_DIGITS}2.5\x1b[201~\r")
     terminal.wait_for(lambda lines: "0xc0200000 " in lines[1], "the huge paste to be -2.5")
+
+    # The very last digit of a long paste decides this tie.
+    terminal.send(f"\x1b[200~16777217.{'0' * LONG_NUMBER_DIGITS}1\x1b[201~\r")
+    terminal.wait_for(lambda lines: "0x4b800001 " in lines[1], "the long number to round up")
     terminal.quit()
 
 
