@@ -117,6 +117,12 @@ test "the lines below a very long typed number can be reached" {
   expect screen_after(pasted + page_down.repeat(50)).contains("Gap down")
 }
 
+test "the decimals can be reached in a short pane or a narrow one" {
+  var screen = Screen(each((80, 10), (40, 14), (24, 24)))
+  frames = List.filled_by(40, _ => screen.press(page_down).text())
+  expect frames.any(frame => frame.contains("Gap down"))
+}
+
 test "the wheel scrolls the decimals, and doesn't step the value" {
   screen = screen_after("{right} \x1b[<65;30;12M")
   expect not screen.contains("Exact value") and screen.contains("0x7fb999999999999a")
