@@ -123,6 +123,49 @@ test "the decimals can be reached in a short pane or a narrow one" {
   expect frames.any(frame => frame.contains("Gap down"))
 }
 
+// Presses j until nothing moves, and returns all that came into view, without spaces or the
+// panels' sides. It finds the last row that scrolls for itself, so it suits any layout.
+fn Screen.read_page(edit self) -> Text {
+  var frames = List<List<Text>>(), bottom = 0
+  loop {
+    var text = @press(if frames.is_empty() { "" } else { "j" }).text()
+    for filler in [" ", "│", "┃"] { text = text.replace(filler, "") }
+    rows = text.split('\n').map(row => "{row}")
+    if frames.last() is some(previous) {
+      if rows == previous { break }
+      for at, row in rows {
+        if row != previous[at] { bottom = max(bottom, at) }
+      }
+    }
+
+    frames.push(rows)
+  }
+
+  if frames.size == 1 { return frames[0].join("") }
+  frames[0][..bottom].join("") + frames.map(rows => rows[bottom]).join("")
+}
+
+fn expect_everything_in_reach(size: (Int, Int)) {
+  // These numbers have no two rows alike, which would look like the end.
+  var screen = Screen(size)
+  _ = screen.press("-1.2345678901234567e15\r{right}")
+  page = screen.read_page()
+  bits = screen.app.inspector.stored.bits().to_radix(2, 64)
+  expect page.contains(bits[1..12]) and page.contains(bits[12..])
+  expect page.contains("negativenormalnumber:-1.fraction×2^50(exponent1073-bias1023)")
+  expect page.contains("bit62:worth1024intheexponent")
+
+  readings = screen.app.readings.map(reading => reading.label + reading.summary + reading.digits)
+  expect page.contains(readings.join("").replace(" ", ""))
+}
+
+type Columns = Int where 20 <= it <= 100
+type Rows = Int where 4 <= it <= 30
+
+test "every bit and every digit can be read, on a screen of any size" (size: (Columns, Rows)) {
+  expect_everything_in_reach(size)
+}
+
 test "the wheel scrolls the decimals, and doesn't step the value" {
   screen = screen_after("{right} \x1b[<65;30;12M")
   expect not screen.contains("Exact value") and screen.contains("0x7fb999999999999a")
