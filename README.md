@@ -58,7 +58,7 @@ The proofs begin at the text that's submitted, or the action that a key stands f
 
 ## What's only tested
 - **The summaries above the digits:** the short forms such as 5.551…e-18, the names, "above" and "below", and a gap's power of two. That power is proved where it's worked out, but not where it's written. Tests compare it with the machine's own arithmetic, and each short form with the digits underneath it.
-- **The drawing.** Tests scroll through long numbers on screens of four sizes, from 45 columns up, and read back every digit. They also read the bits, the names and the formula off the bits panel. On a screen that's only about 20 columns wide or 12 rows high, the decimals have no room.
+- **The drawing.** Tests scroll through long numbers on screens of four sizes, from 45 columns up, and read back every digit. They also read the bits, the names and the formula off the bits panel. Another reads back every bit and digit of one number, on screens of random sizes from 20 columns by 4 rows up.
 - **The keys:** which action each stands for, how far the cursor moves, and how typing or pasting builds the text.
 - **Smaller rules:** the payload of a typed or converted NaN, the sign of a zero that's stepped onto, and when a number is written with an exponent.
 - **That nothing panics.** Indexes, overflow and the rounding's own assumptions are checked at run time where the compiler can't rule them out.

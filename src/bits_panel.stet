@@ -5,6 +5,9 @@ import ./float { Field, Float }
 
 const bits_per_group = 8
 
+// The sign, a double's exponent and one group of the fraction need this much room side by side.
+const min_columns_for_row = 25
+
 table color_of(field: Field) -> Color {
   :sign     => :magenta
   :exponent => :green
@@ -16,7 +19,7 @@ pub fn show(value: Float, cursor: Size) {
 
   hex = value.bits().hex(value.precision.width() / 4)
   ui.panel("{value.precision.name} precision, 0x{hex}", padding: (1, 0), () => {
-    ui.row(gap: 1, () => for field in Field.all { show_field(value, field, cursor) })
+    show_fields(value, cursor)
     ui.styled_text([
       Run { text: value.name(), style: Style { bold: true } },
       Run { text: formula(value) },
@@ -24,6 +27,16 @@ pub fn show(value: Float, cursor: Size) {
     ui.text("bit {cursor}: {role_of_bit(value, cursor)}", style: Style {
       color: color_of(value.precision.field_at(cursor)),
     })
+  })
+}
+
+fn show_fields(value: Float, cursor: Size) {
+  ui.with_size(height: :fit, (columns, _) => {
+    if columns >= min_columns_for_row {
+      ui.row(gap: 1, () => for field in Field.all { show_field(value, field, cursor) })
+    } else {
+      for field in Field.all { show_field(value, field, cursor) }
+    }
   })
 }
 

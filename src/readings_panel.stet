@@ -11,12 +11,22 @@ const scrollbar_columns = 2
 const min_columns_beside_labels = 40
 
 pub fn show(readings: [Reading]) {
-  ui.panel("exact decimals", height: :fill, padding: (1, 0), () => ui.with_size((columns, _) => {
+  ui.panel("exact decimals", height: :fill, padding: (1, 0), () => {
+    show_between(readings, header: () => {}, footer: () => {})
+  })
+}
+
+// Draws the readings with no border, between two things that scroll with them.
+pub fn show_between(readings: [Reading], header: fn(), footer: fn()) {
+  ui.with_size((columns, _) => {
     rows = lay_out(readings, max(columns - scrollbar_columns, 1))
     ui.scroll_list(list_name, rows.size, takes_focus: false, at => {
-      ui.styled_text(rows[at], wraps: false)
+      row = rows[at]
+      if at == 0 { header() }
+      ui.styled_text(row, wraps: false)
+      if at == rows.size - 1 { footer() }
     })
-  }))
+  })
 }
 
 pub fn scroll_by(rows: Int) { ui.scroll_by(list_name, rows) }

@@ -16,13 +16,38 @@ const inspecting_help: List<(Text, Text)> = [
 
 const typing_help: List<(Text, Text)> = [("Enter", "store the number"), ("Esc", "cancel")]
 
+// These fit in one row of a small screen.
+const short_inspecting_help: List<(Text, Text)> = [("j k", "scroll"), ("q", "quit")]
+const short_typing_help: List<(Text, Text)> = [("Esc", "cancel")]
+
 // This runs several times for each key, so the state only changes inside a handler.
 pub fn show(edit app: App) {
-  number_line(edit app)
+  ui.with_size((columns, rows) => {
+    number_line(edit app)
+    if has_room_for_panels(columns, rows) { show_panels(app) } else { show_one_page(app) }
+    if app.draft is none { handle_keys(edit app) }
+  })
+}
+
+// Whether the bits and the help, which wrap below 80 columns, leave a few rows for the decimals.
+fn has_room_for_panels(columns: Size, rows: Size) -> Bool {
+  (columns >= 80 and rows >= 12) or (columns >= 40 and rows >= 18)
+}
+
+fn show_panels(app: App) {
   bits_panel.show(app.inspector.stored, app.inspector.cursor)
   readings_panel.show(app.readings)
-  if app.draft is none { handle_keys(edit app) }
   help_line(if app.draft is none { inspecting_help } else { typing_help })
+}
+
+// On a small screen, the bits and the help scroll along with the decimals.
+fn show_one_page(app: App) {
+  readings_panel.show_between(
+    app.readings,
+    header: () => bits_panel.show(app.inspector.stored, app.inspector.cursor),
+    footer: () => help_line(inspecting_help),
+  )
+  help_line(if app.draft is none { short_inspecting_help } else { short_typing_help })
 }
 
 fn number_line(edit app: App) {

@@ -166,6 +166,25 @@ test "every bit and every digit can be read, on a screen of any size" (size: (Co
   expect_everything_in_reach(size)
 }
 
+test "every bit and every digit can be read, at the sizes where the layout changes" {
+  expect_everything_in_reach(
+    each((80, 12), (80, 11), (79, 12), (40, 18), (39, 18), (30, 24), (29, 24))
+  )
+}
+
+test "a number that's being typed survives a change of layout" {
+  var screen = Screen((80, 24))
+  _ = screen.press("-25{left}")
+  screen.session.resize((80, 10))
+  expect screen.press(".\r").text().contains("0xc004000000000000")
+}
+
+test "on a small screen, storing a number brings its bits back into view" {
+  var screen = Screen((80, 10))
+  expect not screen.press(page_down).text().contains("double precision")
+  expect screen.press("-2.5\r").text().contains("0xc004000000000000")
+}
+
 test "the wheel scrolls the decimals, and doesn't step the value" {
   screen = screen_after("{right} \x1b[<65;30;12M")
   expect not screen.contains("Exact value") and screen.contains("0x7fb999999999999a")
