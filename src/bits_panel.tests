@@ -97,3 +97,7 @@ test "the bit under the cursor is explained" {
   expect captions(single(0x7fc0_0000), 22).2 == "bit 22: a NaN's quiet bit"
   expect captions(single(0x7fc0_0000), 21).2 == "bit 21: part of a NaN's payload"
 }
+
+test "an infinity's bits aren't called a NaN's" {
+  expect not captions(single(0x7f80_0000), each(0, 22)).2.contains("a NaN's")
+}
