@@ -1,4 +1,4 @@
-import ./samples { double, entry, single }
+import ./samples { double, entry, on_machine, single }
 
 fn summaries(stored: Float, typed: Str) -> List<Text> {
   readings(stored, entry(typed)).map(reading => "{reading.label}: {reading.summary}")
@@ -93,14 +93,6 @@ test "the Typed line says what was typed, with its sign" {
 
 test "a large gap is a positive power of two" {
   expect summaries(single(0x7f7f_ffff), "1").has("Gap down: 2.028…e31 = 2^104")
-}
-
-// A double holds any single exactly.
-fn on_machine(value: Float) -> F64 {
-  match value.precision {
-    :single => F64(F32.from_bits(u32(value.bits())))
-    :double => F64.from_bits(value.bits())
-  }
 }
 
 fn machine_neighbor(value: Float, direction: Direction) -> F64 {

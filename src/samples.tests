@@ -9,3 +9,11 @@ pub fn double(bits: u64) -> Float { Float.from_bits(:double, bits) }
 pub fn number(text: Str) -> BigDecimal { decimals.parse(text) else panic("it isn't a number") }
 
 pub fn entry(text: Str) -> Typed { typed.parse(text) else panic("it can't be typed") }
+
+// A double holds any single exactly.
+pub fn on_machine(value: Float) -> F64 {
+  match value.precision {
+    :single => F64(F32.from_bits(u32(value.bits())))
+    :double => F64.from_bits(value.bits())
+  }
+}
