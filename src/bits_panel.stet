@@ -81,11 +81,17 @@ fn role_of_bit(value: Float, bit: Size) -> Text {
   require bit < value.precision.width()
 
   precision = value.precision
+  is_quiet_bit = bit == precision.fraction_bits - 1
   match precision.field_at(bit) {
     :sign => "the sign, 1 for negative"
     :exponent => "worth {1 << (bit - precision.fraction_bits)} in the exponent"
     :fraction if value.is_finite() => "worth 2^{bit + value.scale() - precision.binary_places()}"
-    :fraction if bit == precision.fraction_bits - 1 => "a NaN's quiet bit"
+    :fraction if value.kind() == :infinity => if is_quiet_bit {
+      "would make a quiet NaN"
+    } else {
+      "would make a signaling NaN"
+    }
+    :fraction if is_quiet_bit => "a NaN's quiet bit"
     :fraction => "part of a NaN's payload"
   }
 }
