@@ -1,6 +1,7 @@
 // The state of the screen.
+import ./float { Float }
 import ./inspector { Inspector }
-import ./neighbors { Direction }
+import ./neighbors { Direction, neighbor }
 import ./report { Reading }
 import ./typed { Typed }
 
@@ -27,6 +28,22 @@ pub fn App.new() -> App {
 }
 
 pub fn App.apply(edit self, action: Action) {
+  spec before = old @inspector
+  claim match action {
+    :enter(number) => @inspector.typed == number and @inspector.edited is none
+    :move_cursor(_) => @inspector.stored == before.stored and @inspector.edited == before.edited
+    :flip => @has_edited_to(before.stored.flipped(before.cursor))
+    :step(direction) => match neighbor(before.stored, direction) {
+      some(next) => @has_edited_to(next)
+      none => @inspector == before
+    }
+    :switch_precision => @inspector.edited == before.edited
+  }
+
+  // Only a switch changes the precision, and only an entry changes what was typed.
+  claim (@inspector.stored.precision != before.stored.precision) == (action is :switch_precision)
+  claim action is :enter(_) or @inspector.typed == before.typed
+
   match action {
     :enter(number) => @inspector.enter(number)
     :move_cursor(distance) => return @inspector.move_cursor(distance)
@@ -36,6 +53,10 @@ pub fn App.apply(edit self, action: Action) {
   }
 
   @readings = report.readings(@inspector.stored, @inspector.typed)
+}
+
+spec fn App.has_edited_to(self, value: Float) -> Bool {
+  @inspector.stored == value and @inspector.edited == value
 }
 
 // A draft that isn't a number stays open, to be corrected.
