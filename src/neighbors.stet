@@ -26,6 +26,9 @@ pub fn neighbor(value: Float, direction: Direction) -> Float? {
     }
   }
 
+  // Only a step away from a zero can change the sign, so a step onto one keeps it.
+  claim if result is some(next) and value.kind() != :zero { next.is_negative == value.is_negative }
+
   if value.is_nan() { return none }
   is_down = direction == :down
 

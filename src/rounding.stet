@@ -33,6 +33,14 @@ pub fn nearest(number: BigDecimal, precision: Precision) -> Float {
 pub fn convert(value: Float, precision: Precision) -> Float {
   claim result.precision == precision and converts_to(value, result)
 
+  // A NaN keeps the top 23 bits of its fraction, or gets the lowest of them if none was set.
+  claim if value.is_nan() and value.precision != precision {
+    result.fraction == match precision {
+      :single => max(value.fraction >> 29, 1)
+      :double => value.fraction << 29
+    }
+  }
+
   if value.precision == precision { return value }
   if exact.value_of(value) is some(number) {
     converted = nearest(number, precision)

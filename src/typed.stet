@@ -56,7 +56,9 @@ pub spec fn Typed.lands_on(self, stored: Float) -> Bool {
   match self {
     :number(number) => rounding.rounds_to(number, stored)
     :infinity(is_negative) => stored.kind() == :infinity and stored.is_negative == is_negative
-    :nan(is_negative) => stored.kind() == :quiet_nan and stored.is_negative == is_negative
+    :nan(is_negative) => stored.kind() == :quiet_nan
+      and stored.is_negative == is_negative
+      and stored.fraction == stored.precision.quiet_bit()
   }
 }
 
