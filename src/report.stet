@@ -21,6 +21,7 @@ pub fn readings(stored: Float, typed: Typed) -> List<Reading> {
       + ["Next down"]
       + (if neighbor(stored, :down) is none { [] } else { ["Gap down"] })
   claim every reading in result { has_right_digits(reading, stored, typed) }
+  claim every reading in result { has_right_summary(reading, stored, typed) }
 
   [value_reading("Exact value", stored), typed_reading(typed), error_reading(stored, typed)]
     + side_readings(stored, :up)
@@ -55,6 +56,7 @@ const no_error = "none: the stored value is exactly what was typed"
 
 fn error_reading(stored: Float, typed: Typed) -> Reading {
   claim result.label == "Error" and shows_error(result.digits, stored, typed)
+  claim tells_side(result.summary, stored, typed)
 
   if typed is :number(wanted) and exact.value_of(stored) is some(number) {
     return finite_error_reading(number, wanted)
@@ -150,4 +152,27 @@ spec fn shows_error(digits: [u8], stored: Float, typed: Typed) -> Bool {
       }
     }
   }
+}
+
+// Whether the error's line gives the right side, and a gap's line the right power of two.
+spec fn has_right_summary(reading: Reading, stored: Float, typed: Typed) -> Bool {
+  match reading.label {
+    "Error" => tells_side(reading.summary, stored, typed)
+    "Gap up" => tells_power(reading.summary, exact.gap(stored, :up))
+    "Gap down" => tells_power(reading.summary, exact.gap(stored, :down))
+    else => true
+  }
+}
+
+spec fn tells_side(summary: Str, stored: Float, typed: Typed) -> Bool {
+  (some(number), :number(wanted)) = (exact.value_of(stored), typed) else return true
+  error = number.minus(wanted) else return true
+  if error.digits.value() == 0 { return summary.ends_with("is exactly what was typed") }
+  if error.is_negative { return summary.ends_with("is below what was typed") }
+  summary.ends_with("is above what was typed")
+}
+
+spec fn tells_power(summary: Str, gap: exact.Gap?) -> Bool {
+  found = gap else return summary == "infinite"
+  summary.ends_with(" = 2^{found.power_of_two}")
 }
