@@ -34,6 +34,7 @@ test "the cursor marks its bit and no other" {
   precision = each(Precision.all)
   bit = each(0..precision.width())
   expect ui.highlighted_text(draw(Float.from_bits(precision, u64(1) << bit), bit)).trim() == "1"
+  expect ui.highlighted_text(draw(Float.zero(precision, false), bit)).trim() == "0"
 }
 
 // The panel's title, the row that names the pattern and the row that explains the cursor's bit.

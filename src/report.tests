@@ -50,6 +50,11 @@ test "a NaN is given no value, error, neighbors or gaps" {
   ]
 }
 
+test "every kind of NaN is given the same reasons" {
+  nan = each(single(0xffc0_0000), double(0x7ff8_0000_0000_0000), double(0xfff0_0000_0000_0001))
+  expect summaries(nan, each("1", "-inf", "nan"))[1..] == summaries(single(0x7f80_0001), "1")[1..]
+}
+
 test "an infinity has one neighbor, infinitely far away" {
   expect summaries(single(0xff80_0000), "-1e39") == [
     "Exact value: negative infinity",
@@ -159,5 +164,9 @@ test "the error stays exact when what was typed is far out of range" {
     digits: "-1e-999999999",
   }
 
-  expect error_reading(single(0x3f80_0000), tiny).digits == "1 - (1e-999999999)"
+  expect error_reading(single(0x3f80_0000), tiny) == Reading {
+    label: "Error",
+    summary: "stored - typed, too far apart in size to write as one number",
+    digits: "1 - (1e-999999999)",
+  }
 }

@@ -215,6 +215,15 @@ test "a number can be pasted" {
   expect screen_after("\x1b[200~1e23\n\x1b[201~\r").contains("99999999999999991611392")
 }
 
+test "a paste is never trimmed down to a different number" (ascii: u8) {
+  between = each(' ', ',', '_', '\t', '\r', '\n', '\u{a0}', Char(ascii % 128))
+  if between is '0'..='9' | '.' | 'e' | 'E' { return }
+
+  // The view takes a paste that begins a number, and the input takes one that goes on with it.
+  screen = screen_after("{each("", "-")}\x1b[200~1{between}500\x1b[201~\r")
+  expect screen.contains("That isn't a number") and screen.contains("0x3fb999999999999a")
+}
+
 test "typing a text does just what pasting it does" (drawn: Char, ascii: u8) {
   // Space and the ASCII letters are kept for shortcuts, and control characters are other keys.
   first = each(drawn, Char(ascii % 128))
