@@ -1,4 +1,6 @@
 // Runs the inspector on the terminal until the user quits.
+must only panic explicitly
+
 import cli
 import io
 import screen_io { ScreenIo }

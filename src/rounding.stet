@@ -132,6 +132,7 @@ fn nearest_to_ratio(
   scale = max(whole.quotient.bit_length() - (precision.fraction_bits + 1), 0)
   rounded = numerator.to_integer().div_rounded(denominator.shl(scale).to_integer(), :half_even)
   significand = rounded?.to_int() else panic("a significand fits in an Int")
+  proof significand_fits(significand, scale, numerator.value(), denominator.value(), precision)
   chosen = from_significand(significand, scale, precision, is_negative)
   proof scale_is_not_too_large(numerator.value(), denominator.value(), scale, precision)
   proof rounded_is_nearest(chosen, significand, scale, numerator.value(), denominator.value())

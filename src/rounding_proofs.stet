@@ -30,6 +30,31 @@ proof fn scale_is_not_too_large(
   }
 }
 
+// The number lies between the first floats of this scale and the next, so it rounds past neither.
+proof fn significand_fits(
+  significand: Int,
+  scale: Int,
+  numerator: Int,
+  denominator: Int,
+  precision: Precision,
+) {
+  require numerator >= 0, denominator > 0
+  require scale == max(big.bit_size(numerator / denominator) - (precision.fraction_bits + 1), 0)
+  require is_rounded_quotient(significand, numerator, denominator * power(2, scale), :half_even)
+  claim 0 <= significand <= 2 * precision.hidden_bit()
+  claim scale == 0 or significand >= precision.hidden_bit()
+
+  scale_is_not_too_large(numerator, denominator, scale, precision)
+  big.bit_size_upper_bound(numerator / denominator)
+  big.power_of_two_is_monotonic(
+    big.bit_size(numerator / denominator),
+    precision.fraction_bits + 1 + scale,
+  )
+  big.exponents_add(2, precision.fraction_bits + 1, scale)
+  prove numerator / denominator < 2 * precision.hidden_bit() * power(2, scale)
+  prove numerator < 2 * precision.hidden_bit() * power(2, scale) * denominator
+}
+
 proof fn rounded_is_nearest(
   chosen: Float,
   significand: Int,
