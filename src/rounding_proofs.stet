@@ -51,7 +51,8 @@ proof fn significand_fits(
     precision.fraction_bits + 1 + scale,
   )
   big.exponents_add(2, precision.fraction_bits + 1, scale)
-  prove numerator / denominator < 2 * precision.hidden_bit() * power(2, scale)
+
+  // So the number is below the next scale's first float.
   prove numerator < 2 * precision.hidden_bit() * power(2, scale) * denominator
 }
 
