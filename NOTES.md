@@ -3,6 +3,8 @@
 ## Open questions
 - **Is infinity the neighbor of the largest finite number?** SPEC.md doesn't say. The program follows IEEE 754's nextUp and nextDown, so the two are neighbors, with an infinite gap. Nothing lies beyond an infinity.
 - **Where does a number that's too large land?** Read literally, "the nearest value" is always the largest finite one. The program does what IEEE 754 and real machines do: from half a gap beyond the largest finite number, it lands on infinity.
+- **Should undoing an edit go back to what was typed?** Today a pattern still counts as edited after it's flipped or stepped back, so `p` converts the pattern. 16777217.0000000001 becomes the single 16777218, but after Up and Down it becomes 16777216, though the screen looked the same. The alternative is to start from the typed number whenever the bits are the ones that it landed on.
+- **Is -0 "exactly" a typed 0?** The error line says so, since the distance is zero, while the lines above it show both signs. It could say that they differ in sign.
 
 ## Rules that must always hold
 1. The decimal that I see is the stored value, to the last digit.

@@ -39,28 +39,31 @@ To select digits with the mouse, most terminals need Shift held down.
 These hold for every pattern and every text, in both precisions, whenever the calculation returns. They rest on the claims of Stet's `big` and standard libraries.
 
 What you type:
-- A decimal number is read as exactly what it says, however long it is, and so are `inf`, `infinity` and `nan`, with their signs. Anything else is refused, and leaves the value alone. src/numerals.stet says what counts as a decimal number.
+- A decimal number is read as exactly what it says, however long it is, and so are `inf`, `infinity` and `nan`, with their signs. A typed NaN is quiet and has no payload. Anything else is refused, and leaves the value alone. src/numerals.stet says what counts as a decimal number.
 - The number lands on the nearest value, with its own sign, and a tie goes to the even one. As in IEEE 754, infinity counts as lying one gap beyond the largest finite number.
-- After any flips, steps and switches of precision, the stored value is the nearest to what was last typed or edited, so nothing is rounded twice. An edited pattern comes back whole in its own precision, and in the other an infinity or a NaN keeps its kind and its sign.
+- After any flips, steps and switches of precision, the stored value is the nearest to what was last typed or edited, so nothing is rounded twice. An edited pattern comes back whole in its own precision, and in the other an infinity or a NaN keeps its kind and its sign. A NaN also keeps the top 23 bits of its fraction, if any of them is set.
 
 What you edit:
 - A flip changes the bit under the cursor and no other, and the cursor is always on a bit.
-- A step goes to the neighbor, or does nothing if there's none.
+- A step goes to the neighbor, or does nothing if there's none. A step onto zero keeps its sign.
 - A neighbor is on the right side, with no value in between. Only a NaN, or an infinity in its own direction, has none.
 
 What you read:
 - The lines of exact decimals are always about the current value and what was last typed.
 - The number that's written in full on each line is exactly what its label says: the stored value, what was typed, the error, a neighbor or the gap to it. A line has no digits if there's no such finite number, or if the error is zero.
+- An error that's written as one number is rightly called above or below what was typed, and a gap's power of two is right.
 - The error is written as the two exact terms of a subtraction only if one is over 10^2000 times the size of the other.
 - Each pattern is classed as zero, subnormal, normal, infinity, quiet NaN or signaling NaN just as IEEE 754 classes it.
 
 The proofs begin at the text that's submitted, or the action that a key stands for, and end at the text of those lines.
 
+In the program's own code, no index can be out of range, no sum can overflow and no contract can fail.
+
 ## What's only tested
-- **The summaries above the digits:** the short forms such as 5.551…e-18, the names, "above" and "below", and a gap's power of two. That power is proved where it's worked out, but not where it's written. Tests compare it with the machine's own arithmetic, and each short form with the digits underneath it.
-- **The drawing.** Tests scroll through long numbers on screens of four sizes, from 45 columns up, and read back every digit. They also read the bits, the names and the formula off the bits panel. Another reads back every bit and digit of one number, on screens of random sizes from 20 columns by 4 rows up.
-- **The keys:** which action each stands for, how far the cursor moves, and how typing or pasting builds the text.
-- **Smaller rules:** the payload of a typed or converted NaN, the sign of a zero that's stepped onto, and when a number is written with an exponent.
-- **That nothing panics.** Indexes, overflow and the rounding's own assumptions are checked at run time where the compiler can't rule them out.
+- **The rest of the summaries above the digits:** the short forms such as 5.551…e-18, the names, and the reasons why a line has no number. Tests compare each short form with the digits underneath it.
+- **The drawing.** Tests scroll through long numbers on screens of four sizes, from 45 columns up, and read back every digit. They also read the bits, the names, the formula and the cursor's caption off the bits panel. Another reads back every bit and digit of one number, on screens of random sizes from 20 columns by 4 rows up.
+- **The keys:** which action each stands for, how far the cursor moves, and how typing or pasting builds the text. The longest paste that's tested has 24 million digits.
+- **When a number is written with an exponent.**
+- **That nothing else panics.** Six assumptions are checked at run time, each by an `else panic`, and the libraries have checks of their own.
 
 test/compare.py also types some 340 numbers into the built program, including ties and near ties, and compares each number that's written in full with Python's.
