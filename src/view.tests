@@ -57,6 +57,33 @@ test "p switches the precision" {
   expect screen_after("pp") == screen_after("")
 }
 
+test "after a step or a flip there and back, p starts from what was typed" {
+  there_and_back = each(up + down, "  ")
+  expect screen_after("16777217.0000000001\r{there_and_back}p").contains("0x4b800001")
+  expect screen_after("p{there_and_back}p").contains("0x3fb999999999999a")
+}
+
+test "stepping back onto what was typed also undoes an edit made in the other precision" {
+  expect screen_after("{up}p{up}{down}p").contains("0x3fb999999999999a")
+}
+
+test "stepping back onto the infinity that a number landed on brings the number back" {
+  expect screen_after("p1e39\r{down}{up}").contains("0x7f800000")
+  expect screen_after("p1e39\r{down}{up}p").contains("0x48078287f49c4a1d")
+}
+
+test "p converts an edit, and restores it even from the typed number's bits" {
+  expect screen_after("p{up}p").contains("0x3fb99999c0000000")
+  expect screen_after("{up}p").contains("0x3dcccccd")
+  expect screen_after("{up}pp").contains("0x3fb999999999999b")
+}
+
+test "a step with nowhere to go doesn't undo an edit" {
+  expect screen_after("1e39\r{up}p").contains("0x7f800000")
+  expect screen_after("1e39\r{up}p{up}") == screen_after("1e39\r{up}p")
+  expect screen_after("1e39\r{up}p{up}p").contains("0x48078287f49c4a1e")
+}
+
 test "all that there is to say about 0.1 fits on the screen, and follows a step" {
   screen = screen_after("")
   expect screen.contains("0.1000000000000000055511151231257827021181583404541015625")
