@@ -21,6 +21,9 @@ pub type Inspector {
     none => @typed.lands_on(@stored)
   }
 
+  // The bits that the typed number lands on never take its place, which would round it twice.
+  claim if @edited is some(edited) { edited != @typed.stored_in(edited.precision) }
+
 // Starts in double precision, with the cursor on the sign.
 pub fn Inspector.new(typed: Typed) -> Inspector {
   claim result.typed == typed and result.edited is none and result.stored.precision == :double

@@ -48,20 +48,53 @@ test "the cursor keeps its place from the left of its field, going from single t
 
 type Action = enter(digits: Int, exponent: i8) | move(i8) | flip | step(Direction) | switch
 
-test "switching there and back never loses a bit" (actions: List<Action>) {
-  var inspector = Inspector.new(entry("0.1"))
-  for action in actions {
-    match action {
-      :enter(digits, exponent) => inspector.enter(entry("{digits}e{exponent}"))
-      :move(distance) => inspector.move_cursor(distance)
-      :flip => inspector.flip()
-      :step(direction) => inspector.step(direction)
-      :switch => inspector.switch_precision()
-    }
+fn Inspector.act(edit self, action: Action) {
+  match action {
+    :enter(digits, exponent) => @enter(entry("{digits}e{exponent}"))
+    :move(distance) => @move_cursor(distance)
+    :flip => @flip()
+    :step(direction) => @step(direction)
+    :switch => @switch_precision()
+  }
+}
 
-    var switched = copy inspector
-    switched.switch_precision()
-    switched.switch_precision()
-    expect switched.stored == inspector.stored
+fn Inspector.switched(self) -> Inspector {
+  var switched = copy self
+  switched.switch_precision()
+  switched
+}
+
+// These land on zeros, subnormals, normal numbers, infinities and NaNs.
+const starts: List<Text> = [
+  "0.1", "16777217.0000000001", "0", "-0", "-1e-46", "1e-45", "1e39", "-inf", "nan",
+]
+
+test "switching there and back never loses a bit" (actions: List<Action>) {
+  var inspector = Inspector.new(entry(each(starts)))
+  for action in actions {
+    inspector.act(action)
+    expect inspector.switched().switched().stored == inspector.stored
+  }
+}
+
+test "after any keys, flipping back the last bit that differs undoes the edit" (
+  actions: List<Action>,
+) {
+  var inspector = Inspector.new(entry(each(starts)))
+  for action in actions { inspector.act(action) }
+
+  var retyped = copy inspector
+  retyped.enter(inspector.typed)
+  for bit in 0..inspector.stored.precision.width() {
+    if inspector.stored.has_bit(bit) == retyped.stored.has_bit(bit) { continue }
+    inspector.move_cursor(i8(bit - inspector.cursor))
+    inspector.flip()
+
+    other = inspector.switched().stored
+    if inspector.stored.bits() == retyped.stored.bits() {
+      expect other == retyped.switched().stored
+    } else {
+      expect other == rounding.convert(inspector.stored, other.precision)
+    }
   }
 }
