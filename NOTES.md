@@ -3,7 +3,6 @@
 ## Open questions
 - **Is infinity the neighbor of the largest finite number?** SPEC.md doesn't say. The program follows IEEE 754's nextUp and nextDown, so the two are neighbors, with an infinite gap. Nothing lies beyond an infinity.
 - **Where does a number that's too large land?** Read literally, "the nearest value" is always the largest finite one. The program does what IEEE 754 and real machines do: from half a gap beyond the largest finite number, it lands on infinity.
-- **Should undoing an edit go back to what was typed?** Today a pattern still counts as edited after it's flipped or stepped back, so `p` converts the pattern. 16777217.0000000001 becomes the single 16777218, but after Up and Down it becomes 16777216, though the screen looked the same. The alternative is to start from the typed number whenever the bits are the ones that it landed on.
 - **Is -0 "exactly" a typed 0?** The error line says so, since the distance is zero, while the lines above it show both signs. It could say that they differ in sign.
 
 ## Rules that must always hold
@@ -13,11 +12,15 @@
 4. The gaps, and the distance from what I typed, are exact.
 5. Zeros, subnormals, infinities and NaNs are called what they are, with the right sign.
 6. Flipping a bit changes that bit and no other.
+7. If my flips and steps bring me back to the bits that my number landed on, switching precision gives just what typing that number in the other precision gives.
+8. Pressing `p` twice never changes a bit.
 
 ## Other rules
 - The screen opens on 0.1 in double precision, as if it had been typed.
 - The error is the stored value minus what was typed. It goes on comparing with that number after flips and steps.
-- After a flip or a step, switching precision converts the edited pattern. Switching back restores every bit of it.
+- A flip or a step that ends on the very bits that the typed number lands on in the current precision makes the value count as typed again, whatever keys led there. Every bit counts, including a zero's sign and a NaN's payload.
+- Any other flip or step is an edit. Switching precision converts the edited pattern, and switching back restores every bit of it.
+- Switching precision never undoes an edit, even if it lands on the typed number's bits. Nor does a step that has nowhere to go.
 - A converted NaN keeps its sign and the top of its fraction, and stays quiet or signaling. If none of its set bits survive, its lowest bit is set, so that it's still a NaN.
 - A typed `nan` is the quiet NaN with no payload. Words and the `e` may be in either case. Hexadecimal and digit separators are refused.
 - Any character but Space or an ASCII letter begins a number, as `i` and `n` do. So `,5`, or `−1` with a typographic minus, is refused whole. A letter that isn't a shortcut does nothing.

@@ -32,9 +32,9 @@ pub fn App.apply(edit self, action: Action) {
   claim match action {
     :enter(number) => @inspector.typed == number and @inspector.edited is none
     :move_cursor(_) => @inspector.stored == before.stored and @inspector.edited == before.edited
-    :flip => @has_edited_to(before.stored.flipped(before.cursor))
+    :flip => @inspector.has_moved_to(before.stored.flipped(before.cursor))
     :step(direction) => match neighbor(before.stored, direction) {
-      some(next) => @has_edited_to(next)
+      some(next) => @inspector.has_moved_to(next)
       none => @inspector == before
     }
     :switch_precision => @inspector.edited == before.edited
@@ -53,10 +53,6 @@ pub fn App.apply(edit self, action: Action) {
   }
 
   @readings = report.readings(@inspector.stored, @inspector.typed)
-}
-
-spec fn App.has_edited_to(self, value: Float) -> Bool {
-  @inspector.stored == value and @inspector.edited == value
 }
 
 // A draft that isn't a number stays open, to be corrected.

@@ -8,7 +8,7 @@ import ./typed { Typed }
 pub type Inspector {
   pub readonly typed: Typed,
   pub readonly stored: Float,
-  // What the latest flip or step made, unless a number has been typed since.
+  // What the latest flip or step made, unless the typed number lands there or was typed since.
   pub readonly edited: Float? = none,
   // The number of the bit that a flip changes.
   pub readonly cursor: Size,
@@ -49,24 +49,36 @@ pub fn Inspector.move_cursor(edit self, distance: i8) {
 
 pub fn Inspector.flip(edit self) {
   claim (@stored.bits() ^ (old @stored).bits()) == u64(1) << @cursor
-  claim @stored.precision == old @stored.precision and @edited == @stored
+  claim @stored.precision == old @stored.precision and @has_moved_to(@stored)
   claim @typed == old @typed and @cursor == old @cursor
 
-  @stored = @stored.flipped(@cursor)
-  @edited = @stored
+  @move_to(@stored.flipped(@cursor))
 }
 
 // Does nothing if there's no neighbor that way.
 pub fn Inspector.step(edit self, direction: Direction) {
   claim match neighbor(old @stored, direction) {
-    some(next) => @stored == next and @edited == next
+    some(next) => @has_moved_to(next)
     none => @stored == old @stored and @edited == old @edited
   }
 
   claim @typed == old @typed and @cursor == old @cursor
 
-  @stored = neighbor(@stored, direction) else return
-  @edited = @stored
+  if neighbor(@stored, direction) is some(next) { @move_to(next) }
+}
+
+fn Inspector.move_to(edit self, value: Float) {
+  require value.precision == @stored.precision
+
+  @edited = if value == @typed.stored_in(value.precision) { none } else { value }
+  @stored = value
+}
+
+// Whether a flip or a step has ended on this value. That's an edit, unless every bit is one that
+// the typed number lands on.
+pub spec fn Inspector.has_moved_to(self, value: Float) -> Bool {
+  is_as_typed = value.bits() == @typed.stored_in(value.precision).bits()
+  @stored == value and if is_as_typed { @edited is none } else { @edited == value }
 }
 
 pub fn Inspector.switch_precision(edit self) {
