@@ -84,6 +84,34 @@ test "a step with nowhere to go doesn't undo an edit" {
   expect screen_after("1e39\r{up}p{up}p").contains("0x48078287f49c4a1e")
 }
 
+// The Error line and any digits under it.
+fn error_after(keys: Str) -> Text {
+  var screen = Screen((80, 24))
+  panel = decimal_rows(screen.press(keys)).join("\n")
+  (_, some(rest)) = panel.cut_text("Error") else panic("there's no such line")
+  (error, _) = rest.cut_text("Next up")
+  error.trim()
+}
+
+const same_value = "none: the stored value is exactly what was typed"
+const other_zero = "none: both are zero, but their signs differ"
+
+test "a typed 0 with its sign flipped isn't exactly what was typed" {
+  (keys, bits, error) = each(
+    ("0\r ", "0x8000000000000000 ", other_zero),
+    ("0\r p", "0x80000000 ", other_zero),
+    ("0\r p ", "0x00000000 ", same_value),
+  )
+  expect screen_after(keys).contains(bits)
+  expect error_after(keys) == error
+}
+
+test "Up and Down from a typed -0 end on the other zero" {
+  expect error_after("-0\r") == same_value
+  expect screen_after("-0\r{up}{down}").contains("Exact value  positive zero")
+  expect error_after("-0\r{up}{down}") == other_zero
+}
+
 test "all that there is to say about 0.1 fits on the screen, and follows a step" {
   screen = screen_after("")
   expect screen.contains("0.1000000000000000055511151231257827021181583404541015625")
