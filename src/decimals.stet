@@ -67,6 +67,10 @@ pub fn BigDecimal.minus(self, other: BigDecimal) -> BigDecimal? {
   }
 
   claim if result is none { @dwarfs(other) or other.dwarfs(self) }
+  claim (result is some(difference) and difference.digits.value() == 0) == @is_equal_to(other) by {
+    dwarfed_is_unequal(self, other)
+    dwarfed_is_unequal(other, self)
+  }
 
   // A zero's exponent means nothing, and may be huge.
   if other.digits.is_zero() { return self }
@@ -91,6 +95,21 @@ pub fn BigDecimal.minus(self, other: BigDecimal) -> BigDecimal? {
 // The signed digits, with zeros added at the end.
 fn BigDecimal.shifted(self, zeros: Size) -> Integer {
   Integer.from_sign_and_magnitude(@is_negative, @digits.mul(Nat.from_u64(10).pow(zeros)))
+}
+
+// The two zeros count as equal.
+pub spec fn BigDecimal.is_equal_to(self, other: BigDecimal) -> Bool {
+  if @digits.value() == 0 or other.digits.value() == 0 {
+    return @digits.value() == other.digits.value()
+  }
+
+  @is_negative == other.is_negative
+    and is_same_amount(
+      @digits.value(),
+      @exponent.value(),
+      other.digits.value(),
+      other.exponent.value(),
+    )
 }
 
 // Whether the number is plainly a whole multiple of 10^exponent.

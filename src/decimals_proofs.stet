@@ -15,6 +15,15 @@ proof fn dwarfs_if_far_above(large: BigDecimal, small: BigDecimal) {
   }
 }
 
+proof fn dwarfed_is_unequal(large: BigDecimal, small: BigDecimal) {
+  claim if large.dwarfs(small) {
+    not large.is_equal_to(small) and not small.is_equal_to(large)
+  }
+
+  apart = large.exponent.value() - small.exponent.value()
+  if large.dwarfs(small) { big.exponents_add(10, apart - 2_000, 2_000) }
+}
+
 pub proof fn tens_outgrow_twos(n: Int) { claim power(2, n) <= power(10, n) }
 
 spec fn sign_size(text: [u8]) -> Int {

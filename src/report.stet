@@ -57,6 +57,7 @@ const no_error = "none: the stored value is exactly what was typed"
 fn error_reading(stored: Float, typed: Typed) -> Reading {
   claim result.label == "Error" and shows_error(result.digits, stored, typed)
   claim tells_side(result.summary, stored, typed)
+  claim tells_if_same(result.summary, stored, typed)
 
   if typed is :number(wanted) and exact.value_of(stored) is some(number) {
     return finite_error_reading(number, wanted)
@@ -154,10 +155,11 @@ spec fn shows_error(digits: [u8], stored: Float, typed: Typed) -> Bool {
   }
 }
 
-// Whether the error's line gives the right side, and a gap's line the right power of two.
+// Whether the error's line compares the two rightly, and a gap's line gives the right power of two.
 spec fn has_right_summary(reading: Reading, stored: Float, typed: Typed) -> Bool {
   match reading.label {
-    "Error" => tells_side(reading.summary, stored, typed)
+    "Error" =>
+      tells_side(reading.summary, stored, typed) and tells_if_same(reading.summary, stored, typed)
     "Gap up" => tells_power(reading.summary, exact.gap(stored, :up))
     "Gap down" => tells_power(reading.summary, exact.gap(stored, :down))
     else => true
@@ -167,9 +169,31 @@ spec fn has_right_summary(reading: Reading, stored: Float, typed: Typed) -> Bool
 spec fn tells_side(summary: Str, stored: Float, typed: Typed) -> Bool {
   (some(number), :number(wanted)) = (exact.value_of(stored), typed) else return true
   error = number.minus(wanted) else return true
-  if error.digits.value() == 0 { return summary.ends_with("is exactly what was typed") }
+  if error.digits.value() == 0 { return summary.starts_with("none: ") }
   if error.is_negative { return summary.ends_with("is below what was typed") }
   summary.ends_with("is above what was typed")
+}
+
+spec fn tells_if_same(summary: Str, stored: Float, typed: Typed) -> Bool {
+  (summary == "none: the stored value is exactly what was typed")
+      == has_same_value_and_sign(stored, typed)
+    and (summary == "none: both are zero, but their signs differ")
+      == are_opposite_zeros(stored, typed)
+}
+
+spec fn are_opposite_zeros(stored: Float, typed: Typed) -> Bool {
+  :number(wanted) = typed else return false
+  wanted.digits.value() == 0 and stored.kind() == :zero and stored.is_negative != wanted.is_negative
+}
+
+spec fn has_same_value_and_sign(stored: Float, typed: Typed) -> Bool {
+  match typed {
+    :number(wanted) => stored.is_negative == wanted.is_negative
+      and exact.value_of(stored) is some(number)
+      and number.is_equal_to(wanted)
+    :infinity(is_negative) => stored.kind() == :infinity and stored.is_negative == is_negative
+    :nan(_) => false
+  }
 }
 
 spec fn tells_power(summary: Str, gap: exact.Gap?) -> Bool {
