@@ -3,7 +3,6 @@
 ## Open questions
 - **Is infinity the neighbor of the largest finite number?** SPEC.md doesn't say. The program follows IEEE 754's nextUp and nextDown, so the two are neighbors, with an infinite gap. Nothing lies beyond an infinity.
 - **Where does a number that's too large land?** Read literally, "the nearest value" is always the largest finite one. The program does what IEEE 754 and real machines do: from half a gap beyond the largest finite number, it lands on infinity.
-- **Is -0 "exactly" a typed 0?** The error line says so, since the distance is zero, while the lines above it show both signs. It could say that they differ in sign.
 
 ## Rules that must always hold
 1. The decimal that I see is the stored value, to the last digit.
@@ -14,10 +13,12 @@
 6. Flipping a bit changes that bit and no other.
 7. If my flips and steps bring me back to the bits that my number landed on, switching precision gives just what typing that number in the other precision gives.
 8. Pressing `p` twice never changes a bit.
+9. "Exactly what was typed" is said only of the same value with the same sign.
 
 ## Other rules
 - The screen opens on 0.1 in double precision, as if it had been typed.
 - The error is the stored value minus what was typed. It goes on comparing with that number after flips and steps.
+- If the typed number and the stored value are zeros of different signs, the Error line reads "none: both are zero, but their signs differ", with no digits under it. A number that only rounds to zero, such as 1e-400, has its error shown as usual.
 - A flip or a step that ends on the very bits that the typed number lands on in the current precision makes the value count as typed again, whatever keys led there. Every bit counts, including a zero's sign and a NaN's payload.
 - Any other flip or step is an edit. Switching precision converts the edited pattern, and switching back restores every bit of it.
 - Switching precision never undoes an edit, even if it lands on the typed number's bits. Nor does a step that has nowhere to go.

@@ -53,6 +53,7 @@ What you read:
 - The lines of exact decimals are always about the current value and what was last typed.
 - The number that's written in full on each line is exactly what its label says: the stored value, what was typed, the error, a neighbor or the gap to it. A line has no digits if there's no such finite number, or if the error is zero.
 - An error that's written as one number is rightly called above or below what was typed, and a gap's power of two is right.
+- The Error line reads "none: the stored value is exactly what was typed" just when the two have the same value and the same sign, and "none: both are zero, but their signs differ" just when that's so.
 - The error is written as the two exact terms of a subtraction only if one is over 10^2000 times the size of the other.
 - Each pattern is classed as zero, subnormal, normal, infinity, quiet NaN or signaling NaN just as IEEE 754 classes it.
 

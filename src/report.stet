@@ -53,6 +53,7 @@ fn typed_reading(typed: Typed) -> Reading {
 
 const error_label = "Error"
 const no_error = "none: the stored value is exactly what was typed"
+const other_zero = "none: both are zero, but their signs differ"
 
 fn error_reading(stored: Float, typed: Typed) -> Reading {
   claim result.label == "Error" and shows_error(result.digits, stored, typed)
@@ -82,7 +83,11 @@ fn finite_error_reading(stored: BigDecimal, typed: BigDecimal) -> Reading {
     digits: "{stored.in_full()} - ({typed.in_full()})",
   }
 
-  if error.digits.is_zero() { return Reading { label: error_label, summary: no_error } }
+  if error.digits.is_zero() {
+    // Only two zeros can be equal and have different signs.
+    summary = if stored.is_negative == typed.is_negative { no_error } else { other_zero }
+    return Reading { label: error_label, summary }
+  }
 
   side = if error.is_negative { "below" } else { "above" }
   Reading {

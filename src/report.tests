@@ -156,6 +156,11 @@ test "there's no error only if the values are equal" {
   expect error_reading(single(0), entry("nan")).summary.starts_with("undefined")
 }
 
+test "a number that only rounds to zero still has an error, whichever zero is stored" {
+  expect error_reading(double(each(0, 1 << 63)), entry("1e-400")).summary
+    == "-1e-400: the stored value is below what was typed"
+}
+
 test "the error stays exact when what was typed is far out of range" {
   tiny = entry("1e-999999999")
   expect error_reading(single(0), tiny) == Reading {
