@@ -1,8 +1,7 @@
 # Notes
 
 ## Open questions
-- **Is infinity the neighbor of the largest finite number?** SPEC.md doesn't say. The program follows IEEE 754's nextUp and nextDown, so the two are neighbors, with an infinite gap. Nothing lies beyond an infinity.
-- **Where does a number that's too large land?** Read literally, "the nearest value" is always the largest finite one. The program does what IEEE 754 and real machines do: from half a gap beyond the largest finite number, it lands on infinity.
+None.
 
 ## Rules that must always hold
 1. The decimal that I see is the stored value, to the last digit.
@@ -26,6 +25,8 @@
 - A typed `nan` is the quiet NaN with no payload. Words and the `e` may be in either case. Hexadecimal and digit separators are refused.
 - Any character but Space or an ASCII letter begins a number, as `i` and `n` do. So `,5`, or `−1` with a typographic minus, is refused whole. A letter that isn't a shortcut does nothing.
 - The two zeros aren't each other's neighbors: both lie between the smallest subnormals. A step onto zero, or a number that rounds to it, keeps its sign.
+- As with IEEE 754's nextUp and nextDown, infinity and the largest finite number are neighbors, with an infinite gap.
+- As in IEEE 754, a number lands on infinity from half a gap beyond the largest finite number.
 - A step with no neighbor to go to does nothing.
 - The cursor stops at either end. When the precision changes, it stays as far from the left of its field as it can.
 - A short form such as 5.551…e-18 is cut off and never rounded. The whole number is underneath it.
