@@ -47,6 +47,7 @@ What you edit:
 - A flip changes the bit under the cursor and no other, and the cursor is always on a bit.
 - A step goes to the neighbor, or does nothing if there's none. A step onto zero keeps its sign.
 - If a flip or a step ends on the very bits that the typed number lands on, switching precision gives just what typing that number there gives. Any other flip or step is an edit, which a switch or a step with nowhere to go never undoes.
+- Switching precision twice never changes a bit.
 - A neighbor is on the right side, with no value in between. Only a NaN, or an infinity in its own direction, has none.
 
 What you read:

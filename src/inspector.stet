@@ -21,6 +21,12 @@ pub type Inspector {
     none => @typed.lands_on(@stored)
   }
 
+  // It depends only on that and the precision, so switching there and back never changes a bit.
+  claim @stored == match @edited {
+    some(edited) => rounding.convert(edited, @stored.precision)
+    none => @typed.stored_in(@stored.precision)
+  }
+
   // The bits that the typed number lands on never take its place, which would round it twice.
   claim if @edited is some(edited) { edited != @typed.stored_in(edited.precision) }
 
@@ -86,10 +92,6 @@ pub fn Inspector.switch_precision(edit self) {
   claim @stored.precision != old @stored.precision
   claim @typed == old @typed and @edited == old @edited
   claim @stored.precision.field_at(@cursor) == (old @stored.precision).field_at(old @cursor)
-  claim @stored == match @edited {
-    some(edited) => rounding.convert(edited, @stored.precision)
-    none => @typed.stored_in(@stored.precision)
-  }
 
   from = @stored.precision
   to: Precision = if from == :single { :double } else { :single }
@@ -98,6 +100,16 @@ pub fn Inspector.switch_precision(edit self) {
     some(edited) => rounding.convert(edited, to)
     none => @typed.stored_in(to)
   }
+}
+
+// This is only here to be proved, since a claim can't make a call that edits.
+pub fn survives_two_switches(inspector: Inspector) -> Bool {
+  claim result
+
+  var switched = copy inspector
+  switched.switch_precision()
+  switched.switch_precision()
+  switched.stored == inspector.stored
 }
 
 // The bit that's as far from the left of the same field, or else that field's last.
