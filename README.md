@@ -63,7 +63,7 @@ The proofs begin at the text that's submitted, or the action that a key stands f
 In the program's own code, no index can be out of range, no sum can overflow and no contract can fail.
 
 ## What's only tested
-- **The rest of the summaries above the digits:** the short forms such as 5.551…e-18, the names, and the reasons why a line has no number. Tests compare each short form with the digits underneath it.
+- **The rest of the summaries above the digits:** the short forms such as 5.551…e-18, the names, and the other reasons why a line has no number. Tests compare each short form with the digits underneath it.
 - **The drawing.** Tests scroll through long numbers on screens of four sizes, from 45 columns up, and read back every digit. They also read the bits, the names, the formula and the cursor's caption off the bits panel. Another reads back every bit and digit of one number, on screens of random sizes from 20 columns by 4 rows up.
 - **The keys:** which action each stands for, how far the cursor moves, and how typing or pasting builds the text. The longest paste that's tested has 24 million digits.
 - **When a number is written with an exponent.**

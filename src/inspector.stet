@@ -8,7 +8,8 @@ import ./typed { Typed }
 pub type Inspector {
   pub readonly typed: Typed,
   pub readonly stored: Float,
-  // What the latest flip or step made, unless the typed number lands there or was typed since.
+  // What the latest flip or step made. It's none if that's where the typed number lands, or if a
+  // number has been typed since.
   pub readonly edited: Float? = none,
   // The number of the bit that a flip changes.
   pub readonly cursor: Size,
@@ -80,8 +81,8 @@ fn Inspector.move_to(edit self, value: Float) {
   @stored = value
 }
 
-// Whether a flip or a step has ended on this value. That's an edit, unless every bit is one that
-// the typed number lands on.
+// Whether a flip or a step has ended on this value. That's an edit, unless the typed number lands
+// on the very same bits.
 pub spec fn Inspector.has_moved_to(self, value: Float) -> Bool {
   is_as_typed = value.bits() == @typed.stored_in(value.precision).bits()
   @stored == value and if is_as_typed { @edited is none } else { @edited == value }
