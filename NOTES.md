@@ -13,6 +13,9 @@ None.
 7. If my flips and steps bring me back to the bits that my number landed on, switching precision gives just what typing that number in the other precision gives.
 8. Pressing `p` twice never changes a bit.
 9. "Exactly what was typed" is said only of the same value with the same sign.
+10. Every stage of a calculation has the bits that IEEE 754 arithmetic gives in the chosen precision, and its verdict is true.
+11. A calculation's Unrounded and Error are exact, never approximations.
+12. Unless I've edited a calculation's result, `p` gives just what typing the calculation in the other precision gives.
 
 ## Other rules
 - The screen opens on 0.1 in double precision, as if it had been typed.
@@ -33,3 +36,19 @@ None.
 - A typed number or an error that would need over 2,000 zeros is written with an exponent, still with every digit. If what was typed is thousands of places away from the stored value in size, as 1e-999999999 is from 1, the error is written as the two exact terms of a subtraction.
 - On a screen that's too small for both panels, the bits scroll along with the decimals. Everything can be reached from 20 columns by 4 rows up, though a narrow screen cuts off the title's hexadecimal.
 - Storing a number scrolls the decimals to the top. Other keys leave them where they are.
+
+### Calculations
+- A calculation is made of numbers, `+`, `-`, `*`, `/` and parentheses. `*` and `/` bind tighter, and otherwise it goes left to right. One number in parentheses is a calculation too.
+- Spaces may stand between those, but a tab or a line break may not. A number's own sign touches the number, and a minus before a parenthesis touches the parenthesis. So `- 1`, `- (1)`, `+(1)` and `--(1)` are refused.
+- It may have 50 numbers, 2,000 characters once it's trimmed, and exponents from -400 to 400 as they're written, so `0.01e401` is over the limit and `100e400` isn't. A lone number has no limits.
+- A refusal names every limit that was broken, even if the calculation is malformed too. A mistyped lone number is never said to break one.
+- Each number lands as a lone one does. Each operation takes stored values and rounds its exact result once, to the nearest, ties to even. Overflow, subnormals, infinities and the signs of zeros follow IEEE 754.
+- An operation that gives a NaN gives the one that typing `nan` gives. A minus before a parenthesis only flips the sign bit, even a NaN's.
+- The rules on flips, steps and `p` hold for a calculation, with its result's bits standing for those that a typed number lands on.
+- Typed, Unrounded, Error and the stages come between Exact value and Next up. Typed is the text, trimmed.
+- Unrounded is the answer if nothing were ever rounded. Its zero is a single 0, with no sign and no short form. It reads "undefined" if an infinity or a NaN was typed, or an unrounded divisor is zero.
+- Error is the stored value minus Unrounded, also after edits, and ends "above the unrounded result" or "below the unrounded result". For equal values, including either zero, it reads "none: the stored value equals the unrounded result". It reads just "undefined" whenever Unrounded does. Otherwise an infinity or a NaN reads as it does for a lone number.
+- A calculation's error is always written as one number, however far apart in size the two are.
+- Where the decimal of Unrounded or Error never ends, its full form is a fraction in lowest terms, with any minus first. One that ends, but would need over 2,000 zeros, is written with an exponent.
+- There's a stage for each number, operation and minus before a parenthesis: the left operand's, then the right's, then the operation. Under each is its stored value in full, or the name of an infinity or a NaN. Edits don't change the stages, but `p` works them out again, even after an edit.
+- A stage's verdict is "overflow", "division by zero" or "invalid" where IEEE 754 signals that, and a finite number that lands on infinity is an overflow too. Otherwise it's "rounded up by" or "rounded down by" the stage's own rounding, with ", a tie" if it was exactly halfway. Up is toward positive infinity. Otherwise it's "exact", as `inf/0` and `nan+1` are.
