@@ -3,6 +3,7 @@ import big { Integer, Nat, power }
 import ./decimals { BigDecimal }
 import ./float { Float, Precision }
 import ./neighbors { Direction, neighbor }
+import ./ratios { Ratio }
 
 // Returns none for an infinity or a NaN.
 pub fn value_of(value: Float) -> BigDecimal? {
@@ -14,6 +15,16 @@ pub fn value_of(value: Float) -> BigDecimal? {
   if not value.is_finite() { return none }
   units = Nat.from_u64(u64(value.significand())).shl(value.scale())
   from_units(value.is_negative, units, value.precision)
+}
+
+// As in rounding, infinity counts as lying one gap beyond the largest finite number. This means
+// nothing for a NaN.
+pub fn ratio_of(value: Float) -> Ratio {
+  units = Nat.from_u64(u64(value.significand())).shl(value.scale())
+  Ratio {
+    numerator: Integer.from_sign_and_magnitude(value.is_negative, units),
+    denominator: Nat.from_u64(1).shl(value.precision.binary_places()),
+  }
 }
 
 // The distance between two neighbors is always a power of two.

@@ -117,7 +117,7 @@ fn is_far_too_large(number: BigDecimal, precision: Precision) -> Bool {
 }
 
 // The ratio counts the precision's smallest subnormals.
-fn nearest_to_ratio(
+pub fn nearest_to_ratio(
   numerator: Nat,
   denominator: Nat,
   precision: Precision,
