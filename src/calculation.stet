@@ -12,12 +12,57 @@ pub type Stage =
 // The last stage gives the result.
 pub type Calculation { pub readonly text: Text, pub readonly stages: List<Stage> }
 
+// These keep the unrounded result small enough to write out.
+pub table Limit | most: Size {
+  numbers       | 50
+  characters    | 2_000
+  exponent      | 400
+}
+
 pub fn parse(text: Str) -> Calculation? {
+  if not broken_limits(text).is_empty() { return none }
   trimmed = text.trim()
   var parser = Parser { rest: trimmed }
   _ = try parser.read_sum()
   if not parser.rest.is_empty() { return none }
   Calculation { text: trimmed, stages: parser.stages }
+}
+
+// The text may be malformed, or huge, so this reads no number's value.
+pub fn broken_limits(text: Str) -> List<Limit> {
+  trimmed = text.trim()
+
+  // A lone number has no limits, even if it's mistyped.
+  (_, unsigned) = decimals.split_sign(trimmed)
+  if word_size(unsigned) == unsigned.size { return [] }
+
+  var rest = trimmed.bytes, numbers = 0, has_large_exponent = false
+  while not rest.is_empty() {
+    word = rest[..word_size(rest)]
+    rest = rest[max(word.size, 1)..]
+    if not looks_like_number(word) { continue }
+    numbers += 1
+    if is_exponent_too_large(word) { has_large_exponent = true }
+  }
+
+  Limit.all.filter(limit => match limit {
+    :numbers => numbers > limit.most
+    :characters => trimmed.char_count() > limit.most
+    :exponent => has_large_exponent
+  })
+}
+
+fn looks_like_number(word: [u8]) -> Bool {
+  word.first() is some('0'..='9' | '.')
+    or ["inf", "infinity", "nan"].any(name => word.equals_no_case_ascii(name))
+}
+
+fn is_exponent_too_large(word: [u8]) -> Bool {
+  marker = word.find_where(c => c is 'e' | 'E') else return false
+  digits = word[marker + 1..].trim_chars(signs)
+  if digits.is_empty() or not digits.all(c => c.is_digit()) { return false }
+  size = digits.parse_digits(10) else return true  // It doesn't even fit in an Int.
+  size > Limit.exponent.most
 }
 
 // Each of its `read` methods returns the position of the stage that stands for what it read, or
@@ -80,6 +125,7 @@ fn Parser.eat(edit self, token: Str) -> Bool {
   true
 }
 
+const signs = ascii_set("+-")
 const word_characters = ascii_set_where(c => c is '0'..='9' | '.' | 'a'..='z' | 'A'..='Z')
 
 // How much of the text's start could be one number with no sign. No number ends in an e, so a sign

@@ -108,5 +108,42 @@ fn Tree.write(self, least_binding: Int, edit stages: List<Stage>) -> Text {
 test "a calculation is read as the tree that it was written from" (tree: Tree) {
   var stages = List<Stage>()
   text = tree.write(0, edit stages)
-  expect parse(text).map(parsed => parsed.stages) == stages
+  is_too_big = stages.count(stage => stage is :number(_, _)) > 50 or text.size > 2_000
+  expect parse(text).map(parsed => parsed.stages) == if is_too_big { none } else { stages }
+}
+
+fn sum_of(term: Str, count: Size) -> Text { List.filled(count, "{term}").join("+") }
+
+test "a calculation may go right up to each limit" {
+  text = each(
+    sum_of("-1e+1", 50),
+    "  1+{"0".repeat(1_998)}  ",
+    "{"(".repeat(999)}12{")".repeat(999)}",
+    "1e400*1E-400",
+    "100e+{"0".repeat(30)}400*.01e-400",
+  )
+  expect broken_limits(text).is_empty() and parse(text) is not none
+}
+
+test "a calculation that's over a limit is refused, and just that limit is given" {
+  (text, limit) = each(
+    (sum_of("1", 51), Limit.numbers),
+    (sum_of("NaN", 51), Limit.numbers),
+    ("1+{"0".repeat(1_999)}", Limit.characters),
+    ("1{" ".repeat(1_998)}+1", Limit.characters),
+    ("1e401*1", Limit.exponent),
+    ("1*0.01E+401", Limit.exponent),
+    ("(0e-401)", Limit.exponent),
+    ("1+1e{"9".repeat(30)}", Limit.exponent),
+  )
+  expect broken_limits(text) == [limit] and parse(text) is none
+}
+
+test "every broken limit is given, even if the calculation is malformed too" {
+  expect broken_limits(")" + sum_of("1e401", 400)) == Limit.all
+}
+
+test "a mistake that breaks no limit is given none" {
+  text = each("1e401x+1", "1e+", sum_of("x", 51), "1+{"é".repeat(1_998)}", "-{"1".repeat(3_000)}x")
+  expect broken_limits(text).is_empty() and parse(text) is none
 }
