@@ -1,4 +1,5 @@
 // Short ways for tests to write a pattern or a number.
+import ./calculation { Calculation }
 import ./decimals { BigDecimal }
 import ./float { Float }
 import ./typed { Typed }
@@ -9,6 +10,10 @@ pub fn double(bits: u64) -> Float { Float.from_bits(:double, bits) }
 pub fn number(text: Str) -> BigDecimal { decimals.parse(text) else panic("it isn't a number") }
 
 pub fn entry(text: Str) -> Typed { typed.parse(text) else panic("it can't be typed") }
+
+pub fn parsed(text: Str) -> Calculation {
+  calculation.parse(text) else panic("it isn't a calculation")
+}
 
 // A double holds any single exactly.
 pub fn on_machine(value: Float) -> F64 {
