@@ -11,8 +11,8 @@ import ./typed { Typed }
 pub data Reading { label: Text, summary: Text = "", digits: Text = "" }
 
 // Enough to tell any double from its neighbors.
-const value_digits = 18
-const distance_digits = 4
+pub const value_digits = 18
+pub const distance_digits = 4
 
 pub fn readings(stored: Float, typed: Typed) -> List<Reading> {
   claim result.map(reading => reading.label)
@@ -54,6 +54,7 @@ fn typed_reading(typed: Typed) -> Reading {
 const error_label = "Error"
 const no_error = "none: the stored value is exactly what was typed"
 const other_zero = "none: both are zero, but their signs differ"
+pub const nan_error = "undefined: a NaN has no distance from anything"
 
 fn error_reading(stored: Float, typed: Typed) -> Reading {
   claim result.label == "Error" and shows_error(result.digits, stored, typed)
@@ -65,7 +66,7 @@ fn error_reading(stored: Float, typed: Typed) -> Reading {
   }
 
   summary = if stored.is_nan() or typed is :nan(_) {
-    "undefined: a NaN has no distance from anything"
+    nan_error
   } else if typed is :infinity(is_negative)
       and stored == Float.infinity(stored.precision, is_negative) {
     no_error
