@@ -1,9 +1,9 @@
 // The state of the screen.
+import ./entries { Entry }
 import ./float { Float }
 import ./inspector { Inspector }
 import ./neighbors { Direction, neighbor }
 import ./report { Reading }
-import ./typed { Typed }
 
 // The screen opens on this number, so that there's something to look at.
 const first_number = "0.1"
@@ -12,7 +12,7 @@ pub type App {
   pub readonly inspector: Inspector,
   // The view runs several times for each key, and a long typed number is slow to write out.
   pub readonly readings: List<Reading>,
-  // A number that's being typed. While there is one, it gets the keys.
+  // A number or a calculation that's being typed. While there is one, it gets the keys.
   pub draft: Draft? = none,
 }
   // The readings are never out of date.
@@ -20,17 +20,17 @@ pub type App {
 
 pub data Draft { text: Text, is_refused: Bool = false }
 
-pub type Action = enter(Typed) | move_cursor(i8) | flip | step(Direction) | switch_precision
+pub type Action = enter(Entry) | move_cursor(i8) | flip | step(Direction) | switch_precision
 
 pub fn App.new() -> App {
-  inspector = Inspector.new(typed.parse(first_number) else panic("it's a number"))
+  inspector = Inspector.new(entries.parse(first_number) else panic("it's a number"))
   App { inspector, readings: report.readings(inspector.stored, inspector.typed) }
 }
 
 pub fn App.apply(edit self, action: Action) {
   spec before = old @inspector
   claim match action {
-    :enter(number) => @inspector.typed == number and @inspector.edited is none
+    :enter(entry) => @inspector.typed == entry and @inspector.edited is none
     :move_cursor(_) => @inspector.stored == before.stored and @inspector.edited == before.edited
     :flip => @inspector.has_moved_to(before.stored.flipped(before.cursor))
     :step(direction) => match neighbor(before.stored, direction) {
@@ -45,7 +45,7 @@ pub fn App.apply(edit self, action: Action) {
   claim action is :enter(_) or @inspector.typed == before.typed
 
   match action {
-    :enter(number) => @inspector.enter(number)
+    :enter(entry) => @inspector.enter(entry)
     :move_cursor(distance) => return @inspector.move_cursor(distance)
     :flip => @inspector.flip()
     :step(direction) => @inspector.step(direction)
@@ -55,10 +55,10 @@ pub fn App.apply(edit self, action: Action) {
   @readings = report.readings(@inspector.stored, @inspector.typed)
 }
 
-// A draft that isn't a number stays open, to be corrected.
+// A draft that's refused stays open, to be corrected.
 pub fn App.submit_draft(edit self) {
   claim if old @draft is some(submitted) {
-    match typed.parse(submitted.text) {
+    match entries.parse(submitted.text) {
       some(wanted) =>
         @draft is none and @inspector.typed == wanted and wanted.lands_on(@inspector.stored)
       none => @draft is some(kept) and kept.text == submitted.text and @inspector == old @inspector
@@ -68,11 +68,11 @@ pub fn App.submit_draft(edit self) {
   claim @inspector.stored.precision == old @inspector.stored.precision
 
   edit draft = @draft else panic("nothing is being typed")
-  number = typed.parse(draft.text) else {
+  entry = entries.parse(draft.text) else {
     draft.is_refused = true
     return
   }
 
   @draft = none
-  @apply(:enter(number))
+  @apply(:enter(entry))
 }

@@ -1,4 +1,4 @@
-import ./samples { double, entry, on_machine, single }
+import ./samples { double, lone, on_machine, single }
 
 fn on_the_machine(operator: Operator, left: Float, right: Float) -> Float {
   if left.precision == :single {
@@ -85,7 +85,7 @@ fn described(verdict: Verdict) -> Text {
 fn verdict_of(calculation: Str) -> Text {
   [left, symbol, right] = calculation.words().list() else panic("it isn't one operation")
   operator = Operator.all.first_where(known => known.symbol == symbol) else panic("it's unknown")
-  (a, b) = (store(entry(left), :double).value, store(entry(right), :double).value)
+  (a, b) = (store(lone(left), :double).value, store(lone(right), :double).value)
   described(operate(operator, a, b).verdict)
 }
 
@@ -136,7 +136,7 @@ test "a number gets a verdict too" {
     ("inf", "exact"),
     ("nan", "exact"),
   )
-  expect described(store(entry(text), :single).verdict) == verdict
+  expect described(store(lone(text), :single).verdict) == verdict
 }
 
 test "a minus only flips the sign bit" (value: Float) {

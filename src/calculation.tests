@@ -1,4 +1,4 @@
-import ./samples { entry }
+import ./samples { lone }
 
 // Lists the stages, with each operand's position after an @.
 fn stages_of(text: Str) -> Text? {
@@ -84,7 +84,7 @@ fn Tree.write(self, least_binding: Int, edit stages: List<Stage>) -> Text {
   text = match self {
     :leaf(choice) => {
       written = leaves[choice % leaves.size]
-      stages.push(:number(written, entry(written)))
+      stages.push(:number(written, lone(written)))
       "{written}"
     }
     :minus(inner) => {

@@ -1,12 +1,13 @@
 // The value that's being inspected, and what the user can do to it. This knows nothing about the
 // screen.
+import ./entries { Entry }
 import ./float { Float, Precision }
 import ./neighbors { Direction, neighbor }
 import ./rounding
-import ./typed { Typed }
 
 pub type Inspector {
-  pub readonly typed: Typed,
+  // A calculation's result stands for the bits that "the typed number" lands on, throughout.
+  pub readonly typed: Entry,
   pub readonly stored: Float,
   // What the latest flip or step made. It's none if that's where the typed number lands, or if a
   // number has been typed since.
@@ -32,13 +33,13 @@ pub type Inspector {
   claim if @edited is some(edited) { edited != @typed.stored_in(edited.precision) }
 
 // Starts in double precision, with the cursor on the sign.
-pub fn Inspector.new(typed: Typed) -> Inspector {
+pub fn Inspector.new(typed: Entry) -> Inspector {
   claim result.typed == typed and result.edited is none and result.stored.precision == :double
 
   Inspector { typed, stored: typed.stored_in(:double), cursor: Precision.double.width() - 1 }
 }
 
-pub fn Inspector.enter(edit self, typed: Typed) {
+pub fn Inspector.enter(edit self, typed: Entry) {
   claim @typed == typed and @edited is none and @stored == typed.stored_in(old @stored.precision)
   claim @cursor == old @cursor
 

@@ -67,6 +67,7 @@ fn Inspector.switched(self) -> Inspector {
 // These land on zeros, subnormals, normal numbers, infinities and NaNs.
 const starts: List<Text> = [
   "0.1", "16777217.0000000001", "0", "-0", "-1e-46", "1e-45", "1e39", "-inf", "nan",
+  "1/3", "16777216+1+1", "1e38*10/10", "-(0/0)",
 ]
 
 test "switching there and back never loses a bit" (actions: List<Action>) {

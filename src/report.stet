@@ -1,6 +1,8 @@
 // What's said underneath the bits: the exact value, its distance from what was typed, and its
 // neighbors.
+import ./calculation_report
 import ./decimals { BigDecimal }
+import ./entries { Entry }
 import ./exact
 import ./float { Float }
 import ./neighbors { Direction, neighbor }
@@ -14,18 +16,34 @@ pub data Reading { label: Text, summary: Text = "", digits: Text = "" }
 pub const value_digits = 18
 pub const distance_digits = 4
 
-pub fn readings(stored: Float, typed: Typed) -> List<Reading> {
-  claim result.map(reading => reading.label)
-    == ["Exact value", "Typed", "Error", "Next up"]
-      + (if neighbor(stored, :up) is none { [] } else { ["Gap up"] })
-      + ["Next down"]
-      + (if neighbor(stored, :down) is none { [] } else { ["Gap down"] })
-  claim every reading in result { has_right_digits(reading, stored, typed) }
-  claim every reading in result { has_right_summary(reading, stored, typed) }
+pub fn readings(stored: Float, entry: Entry) -> List<Reading> {
+  claim if entry is :lone(_) {
+    result.map(reading => reading.label)
+      == ["Exact value", "Typed", "Error", "Next up"]
+        + (if neighbor(stored, :up) is none { [] } else { ["Gap up"] })
+        + ["Next down"]
+        + (if neighbor(stored, :down) is none { [] } else { ["Gap down"] })
+  }
 
-  [value_reading("Exact value", stored), typed_reading(typed), error_reading(stored, typed)]
+  claim if entry is :lone(typed) {
+    every reading in result { has_right_digits(reading, stored, typed) }
+  }
+
+  claim if entry is :lone(typed) {
+    every reading in result { has_right_summary(reading, stored, typed) }
+  }
+
+  [value_reading("Exact value", stored)]
+    + entry_readings(stored, entry)
     + side_readings(stored, :up)
     + side_readings(stored, :down)
+}
+
+fn entry_readings(stored: Float, entry: Entry) -> List<Reading> {
+  match entry {
+    :lone(typed) => [typed_reading(typed), error_reading(stored, typed)]
+    :calculation(calculation) => calculation_report.readings(stored, calculation)
+  }
 }
 
 fn value_reading(label: Str, value: Float) -> Reading {

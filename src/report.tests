@@ -1,4 +1,4 @@
-import ./samples { double, entry, on_machine, single }
+import ./samples { double, entry, lone, on_machine, single }
 
 fn summaries(stored: Float, typed: Str) -> List<Text> {
   readings(stored, entry(typed)).map(reading => "{reading.label}: {reading.summary}")
@@ -148,21 +148,21 @@ test "each short form is the start of the number underneath it" (value: Float, e
 
 test "there's no error only if the values are equal" {
   infinity = single(0x7f80_0000)
-  expect error_reading(single(0x3f00_0000), entry("0.50")).summary == no_error
-  expect error_reading(infinity, entry("inf")).summary == no_error
-  expect error_reading(single(0xff80_0000), entry("-inf")).summary == no_error
-  expect error_reading(infinity, entry("-inf")).summary == "infinite"
-  expect error_reading(single(0), entry("inf")).summary == "infinite"
-  expect error_reading(single(0), entry("nan")).summary.starts_with("undefined")
+  expect error_reading(single(0x3f00_0000), lone("0.50")).summary == no_error
+  expect error_reading(infinity, lone("inf")).summary == no_error
+  expect error_reading(single(0xff80_0000), lone("-inf")).summary == no_error
+  expect error_reading(infinity, lone("-inf")).summary == "infinite"
+  expect error_reading(single(0), lone("inf")).summary == "infinite"
+  expect error_reading(single(0), lone("nan")).summary.starts_with("undefined")
 }
 
 test "a number that only rounds to zero still has an error, whichever zero is stored" {
-  expect error_reading(double(each(0, 1 << 63)), entry("1e-400")).summary
+  expect error_reading(double(each(0, 1 << 63)), lone("1e-400")).summary
     == "-1e-400: the stored value is below what was typed"
 }
 
 test "the error stays exact when what was typed is far out of range" {
-  tiny = entry("1e-999999999")
+  tiny = lone("1e-999999999")
   expect error_reading(single(0), tiny) == Reading {
     label: "Error",
     summary: "-1e-999999999: the stored value is below what was typed",

@@ -1,6 +1,7 @@
 // Short ways for tests to write a pattern or a number.
 import ./calculation { Calculation }
 import ./decimals { BigDecimal }
+import ./entries { Entry }
 import ./float { Float }
 import ./typed { Typed }
 
@@ -9,7 +10,9 @@ pub fn double(bits: u64) -> Float { Float.from_bits(:double, bits) }
 
 pub fn number(text: Str) -> BigDecimal { decimals.parse(text) else panic("it isn't a number") }
 
-pub fn entry(text: Str) -> Typed { typed.parse(text) else panic("it can't be typed") }
+pub fn lone(text: Str) -> Typed { typed.parse(text) else panic("it isn't a lone number") }
+
+pub fn entry(text: Str) -> Entry { entries.parse(text) else panic("it can't be typed") }
 
 pub fn parsed(text: Str) -> Calculation {
   calculation.parse(text) else panic("it isn't a calculation")

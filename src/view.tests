@@ -1,5 +1,5 @@
 // A Session runs the view with no terminal.
-import ./report
+import ./report { Reading }
 
 const up = "\x1b[A"
 const down = "\x1b[B"
@@ -272,11 +272,16 @@ test "a number can be pasted" {
 
 test "a paste is never trimmed down to a different number" (ascii: u8) {
   between = each(' ', ',', '_', '\t', '\r', '\n', '\u{a0}', Char(ascii % 128))
-  if between is '0'..='9' | '.' | 'e' | 'E' { return }
+  if between is '0'..='9' | '.' | 'e' | 'E' | '+' | '-' | '*' | '/' { return }
 
   // The view takes a paste that begins a number, and the input takes one that goes on with it.
   screen = screen_after("{each("", "-")}\x1b[200~1{between}500\x1b[201~\r")
   expect screen.contains("That isn't a number") and screen.contains("0x3fb999999999999a")
+}
+
+test "a paste with an operator in it is worked out" {
+  (operator, expected) = each(("+", "501"), ("-", "-499"), ("*", "500"), ("/", "0.002"))
+  expect Screen.after("\x1b[200~1{operator}500\x1b[201~\r").line("Unrounded").digits == expected
 }
 
 test "typing a text does just what pasting it does" (drawn: Char, ascii: u8) {
@@ -333,6 +338,10 @@ test "any keys can be pressed on a screen of any size" (
     "9",
     "e",
     "-",
+    "/",
+    "(",
+    ")",
+    "1/3\r",
     "inf\r",
     "nan\r",
     "é",
@@ -344,4 +353,149 @@ test "any keys can be pressed on a screen of any size" (
 
   _ = session.render((edit provider) => with ui.View = edit provider { show(edit app) })
   expect app.readings == report.readings(app.inspector.stored, app.inspector.typed)
+}
+
+// The screen is tall enough to show all of a short calculation.
+fn Screen.after(keys: Str) -> Screen {
+  var screen = Screen((100, 100))
+  _ = screen.press(keys)
+  screen
+}
+
+fn Screen.bits(self) -> u64 { @app.inspector.stored.bits() }
+
+fn Screen.line(self, label: Str) -> Reading {
+  @app.readings.first_where(reading => reading.label == label) else panic("there's no {label}")
+}
+
+fn Screen.stages(self) -> List<Text> {
+  @app.readings.filter(reading => reading.label.starts_with("#")).map(reading => reading.summary)
+}
+
+const equals_unrounded = "none: the stored value equals the unrounded result"
+
+test "0.1+0.2 shows where the error crept in" {
+  var screen = Screen.after("0.1+0.2\r")
+  expect screen.press("").text().contains("double precision, 0x3fd3333333333334")
+  expect decimal_rows(screen.press("")).map(row => row.trim()).first_items(14) == [
+    "Exact value  3.00000000000000044…e-1, a positive normal number",
+    "0.3000000000000000444089209850062616169452667236328125",
+    "Typed        0.1+0.2",
+    "Unrounded    3e-1",
+    "0.3",
+    "Error        4.440…e-17: the stored value is above the unrounded result",
+    "0.0000000000000000444089209850062616169452667236328125",
+    "#1           0.1: rounded up by 5.551…e-18",
+    "0.1000000000000000055511151231257827021181583404541015625",
+    "#2           0.2: rounded up by 1.110…e-17",
+    "0.200000000000000011102230246251565404236316680908203125",
+    "#3           #1 + #2: rounded up by 2.775…e-17, a tie",
+    "0.3000000000000000444089209850062616169452667236328125",
+    "Next up      3.00000000000000099…e-1, a positive normal number",
+  ]
+}
+
+test "a step changes a calculation's error, and not its stages" {
+  (typed, stepped) = (Screen.after("0.1+0.2\r"), Screen.after("0.1+0.2\r{down}"))
+  expect stepped.bits() == 0x3fd3_3333_3333_3333
+  expect stepped.line("Error").summary
+    == "-1.110…e-17: the stored value is below the unrounded result"
+  expect stepped.stages() == typed.stages() and stepped.line("#3") == typed.line("#3")
+}
+
+test "1/3 and its error are written as fractions" {
+  screen = Screen.after("1/3\r")
+  expect screen.bits() == 0x3fd5_5555_5555_5555
+  expect screen.line("Unrounded").summary == "3.33333333333333333…e-1"
+  expect screen.line("Unrounded").digits == "1/3"
+  expect screen.line("Error").summary.starts_with("-1.850…e-17:")
+  expect screen.line("Error").digits == "-1/54043195528445952"
+  expect screen.line("#3").summary == "#1 / #2: rounded down by 1.850…e-17"
+
+  switched = Screen.after("1/3\rp")
+  expect switched.bits() == 0x3eaa_aaab
+  expect switched.line("Error").summary.starts_with("9.934…e-9:")
+  expect switched.line("Error").digits == "1/100663296"
+}
+
+test "p works the whole calculation again" {
+  screen = Screen.after("16777216+1+1\r")
+  expect screen.bits() == 0x4170_0000_2000_0000 and screen.line("Error").summary == equals_unrounded
+
+  switched = Screen.after("16777216+1+1\rp")
+  expect switched.bits() == 0x4b80_0000 and switched.line("Error").digits == "-2"
+  expect switched.line("#3").summary == "#1 + #2: rounded down by 1e0, a tie"
+  expect switched.app.readings == Screen.after("p16777216+1+1\r").app.readings
+
+  expect Screen.after("16777216+1+1\rp{up}{down}p").bits() == 0x4170_0000_2000_0000
+  expect Screen.after("p16777216+(1+1)\r").bits() == 0x4b80_0001
+}
+
+test "after an edit, p converts the edit, and still works the stages again" {
+  screen = Screen.after("16777216+1+1\r p")
+  expect screen.bits() == 0xcb80_0001
+  expect screen.stages() == Screen.after("p16777216+1+1\r").stages()
+}
+
+test "there's a stage for each number and each operation" {
+  (text, value, count, last) = each(
+    ("2 + 3*4 - 8/2/2", "12", 11, "#5 - #10: exact"),
+    ("1--2", "3", 3, "#1 - #2: exact"),
+    ("(1e+2+3)", "103", 3, "#1 + #2: exact"),
+  )
+  screen = Screen.after("{text}\r")
+  expect screen.line("Exact value").digits == value and screen.line("Typed").digits == text
+  expect screen.stages().size == count and screen.stages().last() == last
+  expect screen.stages().all(stage => stage.ends_with(": exact"))
+}
+
+test "an overflow is shown where it happens" {
+  screen = Screen.after("1e308*10/10\r")
+  expect screen.line("Exact value").summary == "positive infinity"
+  expect screen.line("Unrounded").summary == "1e308" and screen.line("Error").summary == "infinite"
+  expect screen.line("#3").summary == "#1 * #2: overflow"
+  expect screen.line("#5").summary == "#3 / #4: exact"
+  expect Screen.after("1e308*10/10\rp").line("#1").summary == "1e308: overflow"
+}
+
+test "half of the smallest subnormal is a tie" {
+  screen = Screen.after("5e-324/2\r")
+  expect screen.line("Exact value").summary == "positive zero"
+  expect screen.line("#3").summary == "#1 / #2: rounded down by 2.470…e-324, a tie"
+}
+
+test "a divisor may be zero only when it's unrounded" {
+  screen = Screen.after("1/(0.1+0.2-0.3)\r")
+  expect screen.bits() == 0x4350_0000_0000_0000
+  expect screen.line(each("Unrounded", "Error")).summary == "undefined"
+
+  switched = Screen.after("1/(0.1+0.2-0.3)\rp")
+  expect switched.bits() == 0x7f80_0000
+  expect switched.line("#7").summary == "#1 / #6: division by zero"
+}
+
+test "a stored zero has a sign, and an unrounded one has none" {
+  text = each("1-1", "0*-1", "-0-0", "-(1-1)")
+  screen = Screen.after("{text}\r")
+  expect screen.bits() == if text == "1-1" { 0 } else { 1 << 63 }
+  expect screen.line("Unrounded") == Reading { label: "Unrounded", digits: "0" }
+  expect screen.line("Error") == Reading { label: "Error", summary: equals_unrounded }
+}
+
+test "an invalid operation gives the NaN that's typed as nan, and a minus flips its sign" {
+  (text, bits, last) = each(
+    ("inf-inf", u64(0x7ff8_0000_0000_0000), "#1 - #2: invalid"),
+    ("-(0/0)", u64(0xfff8_0000_0000_0000), "-#3: exact"),
+  )
+  screen = Screen.after("{text}\r")
+  expect screen.bits() == bits and screen.stages().last() == last
+}
+
+test "a long calculation can be read to its last digit, by scrolling" {
+  var screen = Screen(each((80, 24), (45, 30)))
+  counting = List.filled_by(90, at => "{at}").join("")
+  _ = screen.press("-( 0.{counting} / 7 )\r")
+  expected = screen.app.readings.map(reading => reading.label + reading.summary + reading.digits)
+  expect screen.app.readings.size == 12
+  expect screen.read_to_end().join("").replace(" ", "") == expected.join("").replace(" ", "")
 }

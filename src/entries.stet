@@ -1,0 +1,35 @@
+// What the user can enter: a lone number, or a calculation.
+import ./calculation { Calculation }
+import ./float { Float, Precision }
+import ./typed { Typed }
+import ./working
+
+pub type Entry = lone(Typed) | calculation(Calculation)
+
+pub fn parse(text: Str) -> Entry? {
+  // A lone number is never taken for a calculation, so it has no limits.
+  claim match typed.parse(text) {
+    some(number) => result == Entry.lone(number)
+    none => result is none | some(:calculation(_))
+  }
+
+  if typed.parse(text) is some(number) { return Entry.lone(number) }
+  Entry.calculation(try calculation.parse(text))
+}
+
+pub fn Entry.stored_in(self, precision: Precision) -> Float {
+  claim result.precision == precision and @lands_on(result)
+
+  match self {
+    :lone(number) => number.stored_in(precision)
+    :calculation(calculation) => working.stored_result(calculation, precision)
+  }
+}
+
+// Whether `stored` is what this should become in that precision.
+pub spec fn Entry.lands_on(self, stored: Float) -> Bool {
+  match self {
+    :lone(number) => number.lands_on(stored)
+    :calculation(calculation) => stored == working.stored_result(calculation, stored.precision)
+  }
+}
