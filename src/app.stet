@@ -1,4 +1,5 @@
 // The state of the screen.
+import ./calculation { Limit }
 import ./entries { Entry }
 import ./float { Float }
 import ./inspector { Inspector }
@@ -18,7 +19,10 @@ pub type App {
   // The readings are never out of date.
   claim @readings == report.readings(@inspector.stored, @inspector.typed)
 
-pub data Draft { text: Text, is_refused: Bool = false }
+pub data Draft { text: Text, refusal: Refusal? = none }
+
+// A text that breaks no limit was refused for being malformed.
+pub data Refusal { broken_limits: List<Limit> }
 
 pub type Action = enter(Entry) | move_cursor(i8) | flip | step(Direction) | switch_precision
 
@@ -69,7 +73,7 @@ pub fn App.submit_draft(edit self) {
 
   edit draft = @draft else panic("nothing is being typed")
   entry = entries.parse(draft.text) else {
-    draft.is_refused = true
+    draft.refusal = Refusal { broken_limits: calculation.broken_limits(draft.text) }
     return
   }
 

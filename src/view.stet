@@ -1,9 +1,11 @@
 // What the screen shows, and what each key does.
 import extra/term_ui as ui
 import extra/tui { Run, Style }
-import ./app { App, Draft }
+import ./app { App, Draft, Refusal }
 import ./bits_panel
 import ./readings_panel
+
+const hint = " Type a number, such as 0.1, -2.5e-7, inf or nan, or a calculation: 0.1+0.2"
 
 const inspecting_help: List<(Text, Text)> = [
   ("←→", "move"),
@@ -51,7 +53,7 @@ fn show_one_page(app: App) {
 }
 
 fn number_line(edit app: App) {
-  edit draft = app.draft else return ui.label(" Type a number, such as 0.1, -2.5e-7, inf or nan.")
+  edit draft = app.draft else return ui.label(hint)
 
   var is_submitted = false
   ui.row(gap: 1, padding: (1, 0), () => {
@@ -59,9 +61,9 @@ fn number_line(edit app: App) {
     is_submitted = ui.text_input("number", edit draft.text)
   })
 
-  if ui.has_changed("draft", draft.text) { draft.is_refused = false }
-  if draft.is_refused {
-    ui.text(" That isn't a number. Try 0.1, -2.5e-7, inf or nan.", style: Style { color: :red })
+  if ui.has_changed("draft", draft.text) { draft.refusal = none }
+  if draft.refusal is some(refusal) {
+    ui.text(refusal_message(refusal), style: Style { color: :red })
   }
 
   if ui.is_pressed(:escape) {
@@ -70,6 +72,20 @@ fn number_line(edit app: App) {
     app.submit_draft()
     if app.draft is none { readings_panel.scroll_to_top() }
   }
+}
+
+fn refusal_message(refusal: Refusal) -> Text {
+  if refusal.broken_limits.is_empty() {
+    return " That isn't a number. Try 0.1, -2.5e-7, inf, nan or 0.1+0.2."
+  }
+
+  limits = refusal.broken_limits.map(limit => match limit {
+    :numbers => "{limit.most} numbers"
+    :characters => "{limit.most.with_commas()} characters"
+    :exponent => "exponents from -{limit.most} to {limit.most}"
+  })
+
+  " A calculation may have only {limits.join(" and ")}."
 }
 
 fn handle_keys(edit app: App) {

@@ -499,3 +499,38 @@ test "a long calculation can be read to its last digit, by scrolling" {
   expect screen.app.readings.size == 12
   expect screen.read_to_end().join("").replace(" ", "") == expected.join("").replace(" ", "")
 }
+
+test "the opening hint shows a calculation" {
+  expect screen_after("").lines()[0].contains("0.1+0.2")
+}
+
+test "a malformed calculation is refused, and leaves the value alone" {
+  text = each("1+", "(1+2", "2(3)", "1**2", "--1", "1 2")
+  expect screen_after("{text}\r").contains("That isn't a number")
+  expect screen_after("{text}\r{escape}") == screen_after("")
+}
+
+fn ones(count: Size) -> Text { "1" + "+1".repeat(count - 1) }
+
+test "a calculation that's over a limit is refused, with the limit named" {
+  (text, limit) = each(
+    ("1e401*1", "exponents from -400 to 400"),
+    (ones(51), "50 numbers"),
+    ("1+{"0".repeat(1_999)}", "2,000 characters"),
+    ("1e401*{ones(1_000)}", "50 numbers and 2,000 characters and exponents from -400 to 400"),
+  )
+  var screen = Screen.after("\x1b[200~{text}\x1b[201~\r")
+  expect screen.press("").text().contains(" A calculation may have only {limit}.")
+  expect screen.app.draft is not none and screen.app.inspector == App.new().inspector
+}
+
+test "a calculation that was over a limit can be corrected" {
+  expect not screen_after("1*1e401\r{backspace}").contains("may have only")
+  expect screen_after("1*1e401\r{backspace}0\r") == screen_after("1*1e400\r")
+}
+
+test "50 numbers are allowed, and a lone number has no limits" {
+  expect Screen.after("{ones(50)}\r").line("Exact value").digits == "50"
+  expect Screen.after("1e401\r").line("Exact value").summary == "positive infinity"
+  expect Screen.after("1e401\r").stages().is_empty()
+}
