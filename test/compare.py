@@ -1,9 +1,11 @@
 #!/usr/bin/env python3
-"""Types numbers into the built program, $PROGRAM, and compares the screen with Python's answers."""
+"""Types into the built program, $PROGRAM, and compares the screen with Python's answers."""
 import codecs
+import ctypes
 import decimal
 import fcntl
 import math
+import operator
 import os
 import pty
 import random
@@ -14,9 +16,10 @@ import subprocess
 import termios
 import time
 from decimal import Decimal
+from fractions import Fraction
 
-# The screen is wide enough that no float's digits wrap.
-COLUMNS, ROWS = 1200, 30
+# The screen is wide enough that no float's digits wrap, and tall enough for the longest fractions.
+COLUMNS, ROWS = 1200, 100
 DIGITS_COLUMN = 15
 LONG_NUMBER_DIGITS = 100_000
 
@@ -144,12 +147,159 @@ def samples(rng, nearest, lowest_power, highest_power):
         yield from [text, str(tie), str(tie + nudge), str(tie - nudge)]
 
 
+LIBC = ctypes.CDLL(None)
+LIBC.strtof.restype = ctypes.c_float
+OPERATORS = {"+": operator.add, "-": operator.sub, "*": operator.mul, "/": operator.truediv}
+
+
+def in_brief(number, size):
+    context = decimal.Context(prec=size, rounding=decimal.ROUND_DOWN)
+    cut = context.divide(number.numerator, number.denominator)
+    is_cut = context.flags[decimal.Inexact]
+    text = f"{cut:e}".replace("e", "…e") if is_cut else f"{cut.normalize():e}"
+    return text.replace("+", "")
+
+
+def in_full(number):
+    numerator, denominator = Decimal(number.numerator), Decimal(number.denominator)
+    try:
+        return format((numerator / denominator).normalize(), "f")
+    except decimal.Inexact:
+        return f"{numerator}/{denominator}"
+
+
+class Calculation:
+    """Works out a tree of tuples with the machine's floats, and with fractions beside them."""
+
+    def __init__(self, tree, is_single):
+        self.is_single, self.stages = is_single, []
+        self.text, self.value, self.unrounded = self.work(tree)
+
+    def narrow(self, value):
+        """A double has so many more bits that one operation on singles isn't rounded twice."""
+        return ctypes.c_float(value).value if self.is_single else value
+
+    def work(self, tree):
+        if isinstance(tree, str):
+            value = LIBC.strtof(tree.encode(), None) if self.is_single else float(tree)
+            exact = None if tree.endswith(("inf", "nan")) else Fraction(Decimal(tree))
+            self.add_stage(tree, value, self.verdict(value, exact))
+            return tree, value, exact
+
+        left_text, a, left = self.work(tree[1])
+        left_name = f"#{len(self.stages)}"
+        if len(tree) == 2:
+            self.add_stage(f"-{left_name}", -a, "exact")
+            return f"-({left_text})", -a, None if left is None else -left
+
+        right_text, b, right = self.work(tree[2])
+        symbol, apply = tree[0], OPERATORS[tree[0]]
+        is_by_zero = symbol == "/" and b == 0
+        value = a * math.copysign(math.inf, b) if is_by_zero else self.narrow(apply(a, b))
+        if math.isnan(value):
+            value, verdict = math.nan, "exact" if math.isnan(a) or math.isnan(b) else "invalid"
+        elif math.isinf(a) or math.isinf(b):
+            verdict = "exact"
+        elif is_by_zero:
+            verdict = "division by zero"
+        else:
+            verdict = self.verdict(value, apply(Fraction(a), Fraction(b)))
+        self.add_stage(f"{left_name} {symbol} #{len(self.stages)}", value, verdict)
+        is_undefined = left is None or right is None or (symbol == "/" and right == 0)
+        unrounded = None if is_undefined else apply(left, right)
+        return f"({left_text}{symbol}{right_text})", value, unrounded
+
+    def verdict(self, value, exact):
+        if exact is None or value == exact:
+            return "exact"
+        if math.isinf(value):
+            return "overflow"
+        error = Fraction(value) - exact
+        is_tie = self.narrow(float(exact - error)) == exact - error
+        direction = "up" if error > 0 else "down"
+        return f"rounded {direction} by {in_brief(abs(error), 4)}{', a tie' * is_tie}"
+
+    def add_stage(self, what, value, verdict):
+        is_negative = math.copysign(1, value) < 0
+        if math.isnan(value):
+            stored = f"quiet NaN, sign bit {'set' if is_negative else 'clear'}"
+        elif math.isinf(value):
+            stored = f"{'negative' if is_negative else 'positive'} infinity"
+        else:
+            stored = format(Decimal(value), "f")
+        self.stages.append(f"#{len(self.stages) + 1} {what}: {verdict} {stored}")
+
+    def error(self):
+        if math.isnan(self.value):
+            return "undefined: a NaN has no distance from anything"
+        if math.isinf(self.value):
+            return "infinite"
+        error = Fraction(self.value) - self.unrounded
+        if error == 0:
+            return "none: the stored value equals the unrounded result"
+        side = "above" if error > 0 else "below"
+        summary = f"{in_brief(error, 4)}: the stored value is {side} the unrounded result"
+        return f"{summary} {in_full(error)}"
+
+    def lines(self):
+        unrounded = error = "undefined"
+        if self.unrounded is not None:
+            brief = in_brief(self.unrounded, 18) if self.unrounded else ""
+            unrounded, error = f"{brief} {in_full(self.unrounded)}", self.error()
+        return [f"Typed {self.text}", f"Unrounded {unrounded}", f"Error {error}", *self.stages]
+
+
+def check_calculation(terminal, tree, lines_in_view=None):
+    """Pastes it in double precision, and then switches to single and back."""
+    for keys, is_single in [(None, False), ("p", True), ("p", False)]:
+        worked = Calculation(tree, is_single)
+        pattern = struct.pack(">f" if is_single else ">d", worked.value).hex()
+        expected = [*worked.lines(), "Next up"][:lines_in_view]
+        squeezed = "".join(expected).replace(" ", "")
+
+        def is_shown(lines):
+            cells = "".join(line.strip("│┃ ") for line in lines).replace(" ", "")
+            return f"0x{pattern} " in lines[1] and squeezed in cells
+
+        terminal.send(keys or f"\x1b[200~{worked.text}\x1b[201~\r")
+        terminal.wait_for(is_shown, f"0x{pattern} and {expected}")
+
+
+def random_tree(rng, numbers):
+    if rng.random() < 0.1:
+        return "-", random_tree(rng, numbers)
+    if numbers > 1:
+        left = rng.randrange(1, numbers)
+        return rng.choice("+-*/"), random_tree(rng, left), random_tree(rng, numbers - left)
+    edges = "0 1 2 3 0.1 16777216 9007199254740993 5e-324 1e-45 3e38 1e308 1e-400 inf nan".split()
+    drawn = f"{rng.random():.{rng.randint(1, 20)}f}e{rng.randint(-20, 20)}"
+    return rng.choice(["", "", "-"]) + rng.choice([rng.choice(edges), drawn])
+
+
+def check_calculations(terminal, rng):
+    for _ in range(200):
+        check_calculation(terminal, random_tree(rng, rng.randint(2, 5)))
+
+    # This is near all three limits, and its fractions have some 20,000 digits.
+    largest = "1"
+    for _ in range(49):
+        largest = "/", largest, f"{rng.randrange(10**31, 10**32)}e400"
+    check_calculation(terminal, largest, lines_in_view=4)
+
+    # This has about as many stages as there can be, and they're as long as they can be.
+    deepest = "5e-324"
+    for _ in range(664):
+        deepest = "-", deepest
+    check_calculation(terminal, deepest, lines_in_view=30)
+
+
 def main():
     rng = random.Random(754)
     terminal = Terminal()
     terminal.wait_for(lambda lines: "double precision" in lines[1], "the first screen")
     for text in ["5e-324", "-5e-324", "-0", "1e-400", *samples(rng, nearest_double, -323, 307)]:
         check(terminal, text, nearest_double)
+    check_calculations(terminal, random.Random(2008))
 
     terminal.send("p")
     for text in samples(rng, nearest_single, -44, 37):
