@@ -46,6 +46,7 @@ pub fn negate(value: Float) -> Outcome {
 // No NaN that can be typed is a signaling one, so a NaN as an operand is never invalid.
 pub fn operate(operator: Operator, left: Float, right: Float) -> Outcome {
   require left.precision == right.precision
+  claim result.value.precision == left.precision
 
   if left.is_nan() or right.is_nan() { return nan(left.precision, :exact) }
   match operator {

@@ -11,6 +11,18 @@ pub type Stage =
 
 // The last stage gives the result.
 pub type Calculation { pub readonly text: Text, pub readonly stages: List<Stage> }
+  claim @stages.size > 0 and are_in_order(@stages)
+
+// Whether each stage comes after its operands.
+pub spec fn are_in_order(stages: [Stage]) -> Bool {
+  every at, stage in stages {
+    match stage {
+      :number(_, _) => true
+      :negation(operand) => operand < at
+      :operation(left, _, right) => left < at and right < at
+    }
+  }
+}
 
 // These keep the unrounded result small enough to write out.
 pub table Limit | most: Size {
@@ -68,8 +80,15 @@ fn is_exponent_too_large(word: [u8]) -> Bool {
 // Each of its `read` methods returns the position of the stage that stands for what it read, or
 // none if the text is malformed.
 type Parser { rest: Str, stages: List<Stage> = [] }
+  claim are_in_order(@stages)
+
+spec fn Parser.has_added(self, before: Parser, position: Size?) -> Bool {
+  if position is some(at) { before.stages.size <= at and at == @stages.size - 1 } else { true }
+}
 
 fn Parser.read_sum(edit self) -> Size? {
+  claim @has_added(old self, result)
+
   var left = try @read_product()
   while @eat_operator([:add, :subtract]) is some(operator) {
     right = try @read_product()
@@ -80,6 +99,8 @@ fn Parser.read_sum(edit self) -> Size? {
 }
 
 fn Parser.read_product(edit self) -> Size? {
+  claim @has_added(old self, result)
+
   var left = try @read_operand()
   while @eat_operator([:multiply, :divide]) is some(operator) {
     right = try @read_operand()
@@ -90,6 +111,8 @@ fn Parser.read_product(edit self) -> Size? {
 }
 
 fn Parser.read_operand(edit self) -> Size? {
+  claim @has_added(old self, result)
+
   is_negated = @eat("-(")
   if not is_negated and not @eat("(") { return @read_number() }
   inner = try @read_sum()
@@ -106,6 +129,8 @@ fn Parser.read_number(edit self) -> Size? {
 }
 
 fn Parser.push(edit self, take stage: Stage) -> Size {
+  proved require are_in_order(@stages + [stage])
+
   @stages.push(stage)
   @stages.size - 1
 }

@@ -6,8 +6,13 @@ import ./ratios { Ratio }
 
 // Returns one outcome for each stage.
 pub fn outcomes(calculation: Calculation, precision: Precision) -> List<Outcome> {
+  claim result.size == calculation.stages.size
+  claim every outcome in result { outcome.value.precision == precision }
+
   var done = List<Outcome>()
-  for stage in calculation.stages {
+  for at, stage in calculation.stages {
+    invariant done.size == at and every outcome in done { outcome.value.precision == precision }
+
     outcome = match stage {
       :number(_, number) => arithmetic.store(number, precision)
       :negation(operand) => arithmetic.negate(done[operand].value)
@@ -28,7 +33,9 @@ pub fn stored_result(calculation: Calculation, precision: Precision) -> Float {
 // Returns none if an infinity or a NaN was typed, or a divisor is zero.
 pub fn unrounded_result(calculation: Calculation) -> Ratio? {
   var done = List<Ratio>()
-  for stage in calculation.stages {
+  for at, stage in calculation.stages {
+    invariant done.size == at
+
     value = match stage {
       :number(_, :number(number)) => ratios.from_decimal(number)
       :number(_, _) => return none
