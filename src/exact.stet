@@ -2,6 +2,7 @@
 import big { Integer, Nat, power }
 import ./decimals { BigDecimal }
 import ./float { Float, Precision }
+import ./fractions
 import ./neighbors { Direction, neighbor }
 import ./ratios { Ratio }
 
@@ -20,6 +21,8 @@ pub fn value_of(value: Float) -> BigDecimal? {
 // As in rounding, infinity counts as lying one gap beyond the largest finite number. This means
 // nothing for a NaN.
 pub fn ratio_of(value: Float) -> Ratio {
+  claim result.value() == fractions.of_float(value)
+
   units = Nat.from_u64(u64(value.significand())).shl(value.scale())
   Ratio {
     numerator: Integer.from_sign_and_magnitude(value.is_negative, units),
