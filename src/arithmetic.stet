@@ -1,6 +1,8 @@
 // IEEE 754's four operations, and what the rounding of each did to its exact result.
 import ./exact
 import ./float { Float, Precision }
+import ./fractions { Fraction, of_float }
+import ./ieee
 import ./neighbors { Direction, neighbor }
 import ./ratios { Ratio }
 import ./rounding
@@ -15,6 +17,11 @@ pub table Operator | symbol: Str {
 
 // Returns none if it would divide by zero.
 pub fn Operator.unrounded(self, left: Ratio, right: Ratio) -> Ratio? {
+  claim (result is none) == (self == :divide and right.value().top == 0)
+  claim if result is some(found) {
+    found.value() == ieee.exactly(self, left.value(), right.value())
+  }
+
   match self {
     :add => left.plus(right)
     :subtract => left.minus(right)
@@ -34,12 +41,16 @@ pub data Outcome { value: Float, verdict: Verdict }
 
 // The number's exponent has to be small enough to multiply out.
 pub fn store(typed: Typed, precision: Precision) -> Outcome {
+  claim result.value.precision == precision and ieee.is_stored(typed, result)
+
   value = typed.stored_in(precision)
   :number(number) = typed else return Outcome { value, verdict: :exact }
   Outcome { value, verdict: judge(value, ratios.from_decimal(number)) }
 }
 
 pub fn negate(value: Float) -> Outcome {
+  claim result.value.precision == value.precision and ieee.is_negation(value, result)
+
   Outcome { value: Float { ..value, is_negative: not value.is_negative }, verdict: :exact }
 }
 
@@ -47,6 +58,7 @@ pub fn negate(value: Float) -> Outcome {
 pub fn operate(operator: Operator, left: Float, right: Float) -> Outcome {
   require left.precision == right.precision
   claim result.value.precision == left.precision
+    and ieee.is_operation(operator, left, right, result)
 
   if left.is_nan() or right.is_nan() { return nan(left.precision, :exact) }
   match operator {
@@ -58,8 +70,12 @@ pub fn operate(operator: Operator, left: Float, right: Float) -> Outcome {
 }
 
 fn add(left: Float, right: Float) -> Outcome {
+  require left.precision == right.precision, not left.is_nan(), not right.is_nan()
+  claim result.value.precision == left.precision and ieee.is_operation(:add, left, right, result)
+
   if left.is_finite() and right.is_finite() {
     sum = exact.ratio_of(left).plus(exact.ratio_of(right))
+    proof sum_has_sign_of_units(left, right)
 
     // Two numbers that cancel give positive zero.
     is_negative = sum.is_negative() or (left.is_negative and right.is_negative)
@@ -72,6 +88,10 @@ fn add(left: Float, right: Float) -> Outcome {
 }
 
 fn multiply(left: Float, right: Float) -> Outcome {
+  require left.precision == right.precision, not left.is_nan(), not right.is_nan()
+  claim result.value.precision == left.precision
+    and ieee.is_operation(:multiply, left, right, result)
+
   (precision, is_negative) = (left.precision, left.is_negative != right.is_negative)
   if left.is_finite() and right.is_finite() {
     return round(exact.ratio_of(left).times(exact.ratio_of(right)), precision, is_negative)
@@ -82,6 +102,9 @@ fn multiply(left: Float, right: Float) -> Outcome {
 }
 
 fn divide(left: Float, right: Float) -> Outcome {
+  require left.precision == right.precision, not left.is_nan(), not right.is_nan()
+  claim result.value.precision == left.precision and ieee.is_operation(:divide, left, right, result)
+
   (precision, is_negative) = (left.precision, left.is_negative != right.is_negative)
   infinity = Float.infinity(precision, is_negative)
   match (left.kind(), right.kind()) {
@@ -101,6 +124,9 @@ fn nan(precision: Precision, take verdict: Verdict) -> Outcome {
 
 // The sign is given apart, since a ratio's zero has none.
 fn round(wanted: Ratio, precision: Precision, is_negative: Bool) -> Outcome {
+  claim result.value.precision == precision and result.value.is_negative == is_negative
+  claim ieee.is_rounding(result, wanted.value())
+
   size = wanted.numerator.magnitude.shl(precision.binary_places())
   value = rounding.nearest_to_ratio(size, wanted.denominator, precision, is_negative)
   Outcome { value, verdict: judge(value, wanted) }
@@ -108,13 +134,40 @@ fn round(wanted: Ratio, precision: Precision, is_negative: Bool) -> Outcome {
 
 // Says what happened when `wanted` landed on `stored`.
 fn judge(stored: Float, wanted: Ratio) -> Verdict {
+  require not stored.is_nan()
+  claim ieee.is_true_of(Outcome { value: stored, verdict: result }, wanted.value())
+
   if not stored.is_finite() { return :overflow }
   error = exact.ratio_of(stored).minus(wanted)
   if error.is_zero() { return :exact }
 
   direction: Direction = if error.is_negative() { :down } else { :up }
-  passed_over = neighbor(stored, if direction == :up { :down } else { :up })
-    else panic("a finite value has both neighbors")
+  back: Direction = if direction == :up { :down } else { :up }
+  passed_over = neighbor(stored, back) else panic("a finite value has both neighbors")
+  proof halfway_if_errors_cancel(wanted.value(), stored, back)
+  proof not_halfway_on_far_side(wanted.value(), stored, direction)
   is_tie = exact.ratio_of(passed_over).minus(wanted).plus(error).is_zero()
   :rounded(direction, error.abs(), is_tie)
+}
+
+proof fn sum_has_sign_of_units(left: Float, right: Float) {
+  require left.precision == right.precision
+  claim (of_float(left).plus(of_float(right)).top < 0)
+    == (left.signed_units() + right.signed_units() < 0)
+  claim left.units() >= 0 and right.units() >= 0
+}
+
+proof fn halfway_if_errors_cancel(wanted: Fraction, stored: Float, direction: Direction) {
+  require wanted.bottom > 0
+  claim if neighbor(stored, direction) is some(next) {
+    errors = of_float(next).minus(wanted).plus(of_float(stored).minus(wanted))
+    ieee.is_halfway(wanted, stored, direction) == (errors.top == 0)
+  }
+}
+
+// A number that was rounded up is nowhere between the stored value and the next one up.
+proof fn not_halfway_on_far_side(wanted: Fraction, stored: Float, direction: Direction) {
+  require wanted.bottom > 0
+  require (of_float(stored).minus(wanted).top < 0) == (direction == :down)
+  claim not ieee.is_halfway(wanted, stored, direction)
 }

@@ -89,7 +89,7 @@ spec fn numerator_of(number: BigDecimal, precision: Precision) -> Int {
 spec fn denominator_of(number: BigDecimal) -> Int { power(10, -number.exponent.value()) }
 
 // Whether no float's magnitude is nearer to the ratio, and `chosen` is even if another is as near.
-spec fn is_nearest(chosen: Float, numerator: Int, denominator: Int) -> Bool {
+pub spec fn is_nearest(chosen: Float, numerator: Int, denominator: Int) -> Bool {
   not chosen.is_nan() and every other: Float {
     if other.precision == chosen.precision and not other.is_nan() {
       wins(chosen.units(), chosen.fraction % 2 == 0, other.units(), numerator, denominator)
