@@ -11,13 +11,13 @@ pub type Stage =
 
 // The last stage gives the result.
 pub type Calculation { pub readonly text: Text, pub readonly stages: List<Stage> }
-  claim @stages.size > 0 and are_in_order(@stages)
+  claim @stages.size > 0 and are_well_formed(@stages)
 
-// Whether each stage comes after its operands.
-pub spec fn are_in_order(stages: [Stage]) -> Bool {
+// Whether each number is just what its text says, and each other stage comes after its operands.
+pub spec fn are_well_formed(stages: [Stage]) -> Bool {
   every at, stage in stages {
     match stage {
-      :number(_, _) => true
+      :number(text, number) => number.is_written(text.trim().lower_ascii())
       :negation(operand) => operand < at
       :operation(left, _, right) => left < at and right < at
     }
@@ -32,6 +32,8 @@ pub table Limit | most: Size {
 }
 
 pub fn parse(text: Str) -> Calculation? {
+  claim if result is some(parsed) { parsed.text == text.trim() }
+
   if not broken_limits(text).is_empty() { return none }
   trimmed = text.trim()
   var parser = Parser { rest: trimmed }
@@ -80,7 +82,7 @@ fn is_exponent_too_large(word: [u8]) -> Bool {
 // Each of its `read` methods returns the position of the stage that stands for what it read, or
 // none if the text is malformed.
 type Parser { rest: Str, stages: List<Stage> = [] }
-  claim are_in_order(@stages)
+  claim are_well_formed(@stages)
 
 spec fn Parser.has_added(self, before: Parser, position: Size?) -> Bool {
   if position is some(at) { before.stages.size <= at and at == @stages.size - 1 } else { true }
@@ -129,7 +131,7 @@ fn Parser.read_number(edit self) -> Size? {
 }
 
 fn Parser.push(edit self, take stage: Stage) -> Size {
-  proved require are_in_order(@stages + [stage])
+  proved require are_well_formed(@stages + [stage])
 
   @stages.push(stage)
   @stages.size - 1
