@@ -3,12 +3,22 @@ import ./arithmetic { Outcome, Verdict }
 import ./calculation { Calculation, Stage }
 import ./exact
 import ./float { Float }
+import ./fractions
+import ./numerals
 import ./ratios { Ratio }
 import ./report { Reading, distance_digits, value_digits }
 import ./working
 
 // `stored` is the calculation's result, or what the user has edited that into.
 pub fn readings(stored: Float, calculation: Calculation) -> List<Reading> {
+  claim result.size == 3 + calculation.stages.size
+  claim result[0].label == "Typed" and result[0].digits == calculation.text
+  claim shows_unrounded(result[1], working.unrounded_result(calculation))
+  claim shows_error(result[2], stored, working.unrounded_result(calculation))
+  claim every at, outcome in working.outcomes(calculation, stored.precision) {
+    shows_stage(result[3 + at], at, calculation.stages[at], outcome)
+  }
+
   unrounded = working.unrounded_result(calculation)
   var lines: List<Reading> = [
     Reading { label: "Typed", digits: calculation.text },
@@ -24,6 +34,8 @@ pub fn readings(stored: Float, calculation: Calculation) -> List<Reading> {
 }
 
 fn unrounded_reading(unrounded: Ratio?) -> Reading {
+  claim shows_unrounded(result, unrounded)
+
   label = "Unrounded"
   number = unrounded else return Reading { label, summary: "undefined" }
   if number.is_zero() { return Reading { label, digits: number.in_full() } }
@@ -31,6 +43,8 @@ fn unrounded_reading(unrounded: Ratio?) -> Reading {
 }
 
 fn error_reading(stored: Float, unrounded: Ratio?) -> Reading {
+  claim shows_error(result, stored, unrounded)
+
   label = "Error"
   wanted = unrounded else return Reading { label, summary: "undefined" }
   if stored.is_nan() { return Reading { label, summary: report.nan_error } }
@@ -50,6 +64,8 @@ fn error_reading(stored: Float, unrounded: Ratio?) -> Reading {
 }
 
 fn stage_reading(at: Size, stage: Stage, outcome: Outcome) -> Reading {
+  claim shows_stage(result, at, stage, outcome)
+
   Reading {
     label: stage_name(at),
     summary: "{stage_text(stage)}: {verdict_text(outcome.verdict)}",
@@ -81,5 +97,64 @@ fn verdict_text(verdict: Verdict) -> Text {
     :overflow => "overflow"
     :division_by_zero => "division by zero"
     :invalid => "invalid"
+  }
+}
+
+spec fn shows_unrounded(reading: Reading, unrounded: Ratio?) -> Bool {
+  reading.label == "Unrounded" and match unrounded {
+    some(number) => fractions.spells(reading.digits, number.value())
+    none => reading.summary == "undefined" and reading.digits == ""
+  }
+}
+
+spec fn shows_error(reading: Reading, stored: Float, unrounded: Ratio?) -> Bool {
+  (summary, digits) = (reading.summary, reading.digits)
+  if reading.label != "Error" { return false }
+  wanted = unrounded else return summary == "undefined" and digits == ""
+  if stored.is_nan() { return summary.starts_with("undefined: ") and digits == "" }
+  if stored.kind() == :infinity { return summary == "infinite" and digits == "" }
+
+  error = fractions.of_float(stored).minus(wanted.value())
+  if error.top == 0 {
+    return summary == "none: the stored value equals the unrounded result" and digits == ""
+  }
+
+  fractions.spells(digits, error)
+    and if error.top > 0 {
+      summary.ends_with("is above the unrounded result")
+    } else {
+      summary.ends_with("is below the unrounded result")
+    }
+}
+
+spec fn shows_stage(reading: Reading, at: Int, stage: Stage, outcome: Outcome) -> Bool {
+  what = match stage {
+    :number(text, _) => text
+    :negation(operand) => "-#{operand + 1}"
+    :operation(left, :add, right) => "#{left + 1} + #{right + 1}"
+    :operation(left, :subtract, right) => "#{left + 1} - #{right + 1}"
+    :operation(left, :multiply, right) => "#{left + 1} * #{right + 1}"
+    :operation(left, :divide, right) => "#{left + 1} / #{right + 1}"
+  }
+
+  reading.label == "#{at + 1}"
+    and tells_verdict(reading.summary, what, outcome.verdict)
+    and match exact.value_of(outcome.value) {
+      some(number) => numerals.spells(reading.digits, number)
+      none => reading.digits == outcome.value.name()
+    }
+}
+
+spec fn tells_verdict(summary: [u8], what: [u8], verdict: Verdict) -> Bool {
+  match verdict {
+    :exact => summary == what + ": exact"
+    :rounded(direction, distance, is_tie) => summary
+      == what
+        + (if direction == :up { ": rounded up by " } else { ": rounded down by " })
+        + distance.in_brief(4)
+        + (if is_tie { ", a tie" } else { "" })
+    :overflow => summary == what + ": overflow"
+    :division_by_zero => summary == what + ": division by zero"
+    :invalid => summary == what + ": invalid"
   }
 }

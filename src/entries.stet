@@ -10,7 +10,10 @@ pub fn parse(text: Str) -> Entry? {
   // A lone number is never taken for a calculation, so it has no limits.
   claim match typed.parse(text) {
     some(number) => result == Entry.lone(number)
-    none => result is none | some(:calculation(_))
+    none => match calculation.parse(text) {
+      some(parsed) => result == Entry.calculation(parsed)
+      none => result is none
+    }
   }
 
   if typed.parse(text) is some(number) { return Entry.lone(number) }

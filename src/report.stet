@@ -17,20 +17,26 @@ pub const value_digits = 18
 pub const distance_digits = 4
 
 pub fn readings(stored: Float, entry: Entry) -> List<Reading> {
-  claim if entry is :lone(_) {
-    result.map(reading => reading.label)
-      == ["Exact value", "Typed", "Error", "Next up"]
-        + (if neighbor(stored, :up) is none { [] } else { ["Gap up"] })
-        + ["Next down"]
-        + (if neighbor(stored, :down) is none { [] } else { ["Gap down"] })
+  // A calculation's own lines have their claims where they're made.
+  spec worked = match entry {
+    :lone(_) => []
+    :calculation(calculation) => calculation_report.readings(stored, calculation)
   }
 
-  claim if entry is :lone(typed) {
-    every reading in result { has_right_digits(reading, stored, typed) }
+  claim result.map(reading => reading.label)
+    == ["Exact value"]
+      + (if entry is :lone(_) { ["Typed", "Error"] } else { worked.map(reading => reading.label) })
+      + ["Next up"]
+      + (if neighbor(stored, :up) is none { [] } else { ["Gap up"] })
+      + ["Next down"]
+      + (if neighbor(stored, :down) is none { [] } else { ["Gap down"] })
+  claim result[1..1 + worked.size] == worked
+  claim every reading in result {
+    worked.has(reading) or has_right_digits(reading, stored, entry)
   }
 
-  claim if entry is :lone(typed) {
-    every reading in result { has_right_summary(reading, stored, typed) }
+  claim every reading in result {
+    worked.has(reading) or has_right_summary(reading, stored, entry)
   }
 
   [value_reading("Exact value", stored)]
@@ -142,14 +148,14 @@ fn gap_reading(stored: Float, direction: Direction) -> Reading {
 }
 
 // Whether a line's digits are exactly the number that its label promises.
-spec fn has_right_digits(reading: Reading, stored: Float, typed: Typed) -> Bool {
+spec fn has_right_digits(reading: Reading, stored: Float, entry: Entry) -> Bool {
   match reading.label {
     "Exact value" => shows_value(reading.digits, stored)
-    "Typed" => match typed {
+    "Typed" => entry is :lone(typed) and match typed {
       :number(wanted) => spells(reading.digits, wanted)
       else => typed.is_written(reading.digits.lower_ascii())
     }
-    "Error" => shows_error(reading.digits, stored, typed)
+    "Error" => entry is :lone(typed) and shows_error(reading.digits, stored, typed)
     "Next up" => shows_value(reading.digits, neighbor(stored, :up))
     "Next down" => shows_value(reading.digits, neighbor(stored, :down))
     "Gap up" => shows(reading.digits, exact.gap(stored, :up)?.size)
@@ -180,10 +186,11 @@ spec fn shows_error(digits: [u8], stored: Float, typed: Typed) -> Bool {
 }
 
 // Whether the error's line compares the two rightly, and a gap's line gives the right power of two.
-spec fn has_right_summary(reading: Reading, stored: Float, typed: Typed) -> Bool {
+spec fn has_right_summary(reading: Reading, stored: Float, entry: Entry) -> Bool {
   match reading.label {
-    "Error" =>
-      tells_side(reading.summary, stored, typed) and tells_if_same(reading.summary, stored, typed)
+    "Error" => entry is :lone(typed)
+      and tells_side(reading.summary, stored, typed)
+      and tells_if_same(reading.summary, stored, typed)
     "Gap up" => tells_power(reading.summary, exact.gap(stored, :up))
     "Gap down" => tells_power(reading.summary, exact.gap(stored, :down))
     else => true
