@@ -5,7 +5,7 @@ import ./app { App, Draft, Refusal }
 import ./bits_panel
 import ./readings_panel
 
-const hint = " Type a number, such as 0.1, -2.5e-7, inf or nan, or a calculation: 0.1+0.2"
+const hint = " Type a number or calculation: 0.1+0.2, -2.5e-7, inf or nan."
 
 const inspecting_help: List<(Text, Text)> = [
   ("←→", "move"),

@@ -500,8 +500,9 @@ test "a long calculation can be read to its last digit, by scrolling" {
   expect screen.read_to_end().join("").replace(" ", "") == expected.join("").replace(" ", "")
 }
 
-test "the opening hint shows a calculation" {
-  expect screen_after("").lines()[0].contains("0.1+0.2")
+test "the opening hint shows a calculation, even in a narrow pane" {
+  var screen = Screen(each((80, 24), (40, 18)))
+  expect screen.press("").text().lines()[0].contains("0.1+0.2")
 }
 
 test "a malformed calculation is refused, and leaves the value alone" {
