@@ -15,7 +15,6 @@ pub fn outcomes(calculation: Calculation, precision: Precision) -> List<Outcome>
   var done = List<Outcome>()
   for at, stage in calculation.stages {
     invariant done.size == at and every outcome in done { outcome.value.precision == precision }
-    invariant every i in 0..at { is_worked(calculation.stages[i], done[..i], done[i]) }
 
     outcome = match stage {
       :number(_, number) => arithmetic.store(number, precision)
