@@ -1,6 +1,6 @@
 # Floating Point Bit Inspector
 
-A full-screen terminal program that shows how a number is stored in single or double precision. Flip its bits, and see its exact decimal value, its neighbors, the gaps to them, and how far it is from what you typed.
+A full-screen terminal program that shows how a number is stored in single or double precision. Flip its bits, and see its exact decimal value, its neighbors, the gaps to them, and how far it is from what you typed. Or type a calculation, and see where it rounds.
 
     stet build
     tmp/main
@@ -23,9 +23,23 @@ Type a number such as `0.1`, `-2.5e-7`, `inf` or `nan`, and press Enter. It may 
     │              0.10000000000000001942890293094023945741355419158935546875      │
     │ Gap up       1.387…e-17 = 2^-56                                              │
 
+A calculation is made of such numbers, `+`, `-`, `*`, `/` and parentheses. It may have 50 numbers, 2,000 characters and exponents from -400 to 400. You get the bits that a machine gets, the unrounded result, the error, and a stage for each number and operation. For `0.1+0.2`:
+
+    │ Typed        0.1+0.2                                                         │
+    │ Unrounded    3e-1                                                            │
+    │              0.3                                                             │
+    │ Error        4.440…e-17: the stored value is above the unrounded result      │
+    │              0.0000000000000000444089209850062616169452667236328125          │
+    │ #1           0.1: rounded up by 5.551…e-18                                   │
+    │              0.1000000000000000055511151231257827021181583404541015625       │
+    │ #2           0.2: rounded up by 1.110…e-17                                   │
+    │              0.200000000000000011102230246251565404236316680908203125        │
+    │ #3           #1 + #2: rounded up by 2.775…e-17, a tie                        │
+    │              0.3000000000000000444089209850062616169452667236328125          │
+
 | Key | What it does |
 |-|-|
-| A digit, `.`, `+`, `-`, `i`, `n` or a paste | Begins a number. Enter stores it, and Esc drops it |
+| A digit, `.`, `+`, `-`, `(`, `i`, `n` or a paste | Begins a number or a calculation. Enter stores it, and Esc drops it |
 | Left, Right, Home, End | Moves the cursor |
 | Space | Flips the bit under the cursor |
 | Up, Down | Steps to the next value up or down |
@@ -39,9 +53,9 @@ To select digits with the mouse, most terminals need Shift held down.
 These hold for every pattern and every text, in both precisions, whenever the calculation returns. They rest on the claims of Stet's `big` and standard libraries.
 
 What you type:
-- A decimal number is read as exactly what it says, however long it is, and so are `inf`, `infinity` and `nan`, with their signs. A typed NaN is quiet and has no payload. Anything else is refused, and leaves the value alone. src/numerals.stet says what counts as a decimal number.
+- A decimal number is read as exactly what it says, however long it is, and so are `inf`, `infinity` and `nan`, with their signs. A typed NaN is quiet and has no payload. Anything else is read as a calculation, or else is refused and leaves the value alone. src/numerals.stet says what counts as a decimal number.
 - The number lands on the nearest value, with its own sign, and a tie goes to the even one. As in IEEE 754, infinity counts as lying one gap beyond the largest finite number.
-- After any flips, steps and switches of precision, the stored value is the nearest to what was last typed or edited, so nothing is rounded twice. An edited pattern comes back whole in its own precision, and in the other an infinity or a NaN keeps its kind and its sign. A NaN also keeps the top 23 bits of its fraction, if any of them is set.
+- After any flips, steps and switches of precision, the stored value is the nearest to the number that was last typed or edited, so nothing is rounded twice. An edited pattern comes back whole in its own precision, and in the other an infinity or a NaN keeps its kind and its sign. A NaN also keeps the top 23 bits of its fraction, if any of them is set.
 
 What you edit:
 - A flip changes the bit under the cursor and no other, and the cursor is always on a bit.
@@ -50,7 +64,7 @@ What you edit:
 - Switching precision twice never changes a bit.
 - A neighbor is on the right side, with no value in between. Only a NaN, or an infinity in its own direction, has none.
 
-What you read:
+What you read, where Typed and Error are those of a lone number:
 - The lines of exact decimals are always about the current value and what was last typed.
 - The number that's written in full on each line is exactly what its label says: the stored value, what was typed, the error, a neighbor or the gap to it. A line has no digits if there's no such finite number, or if the error is zero.
 - An error that's written as one number is rightly called above or below what was typed, and a gap's power of two is right.
@@ -58,15 +72,24 @@ What you read:
 - The error is written as the two exact terms of a subtraction only if one is over 10^2000 times the size of the other.
 - Each pattern is classed as zero, subnormal, normal, infinity, quiet NaN or signaling NaN just as IEEE 754 classes it.
 
+What a calculation gives, once it has been split into stages. Splitting it is only tested.
+- A number's stage lands just as the text that it shows would alone.
+- Each operation gives the bits that IEEE 754 does, from its operands' stored values and in the chosen precision. That includes overflow, subnormals, infinities and the signs of zeros. Its NaN is the one that `nan` gives, and a minus before a parenthesis flips just the sign bit. src/ieee.stet says what's asked.
+- Each stage's line names its operands, has the true verdict, including its direction and whether it was a tie, and has its stored value underneath. The size of a rounding is worked out exactly, but its short form is only tested.
+- Unrounded and Error are written in full as exactly what they are, and the error is rightly called above, below or none. Unrounded is "undefined" just when an infinity or a NaN was typed or an unrounded divisor is zero, and then so is Error.
+- Unless you've edited it, the stored value is the last stage's, so `p` gives just what typing the calculation in the other precision gives. The rules on editing hold with that result as the typed number's bits, and no edit changes a stage.
+
 The proofs begin at the text that's submitted, or the action that a key stands for, and end at the text of those lines.
 
 In the program's own code, no index can be out of range, no sum can overflow and no contract can fail.
 
 ## What's only tested
+- **How a calculation is split into stages, and which are refused:** precedence, signs, spaces, the limits and the messages. Tests write out random trees and read them back, and try each limit from both sides.
+- **That a fraction is in lowest terms,** and is used only where the decimal never ends. That reducing it leaves no remainder is checked on every call.
 - **The rest of the summaries above the digits:** the short forms such as 5.551…e-18, the names, and the other reasons why a line has no number. Tests compare each short form with the digits underneath it.
 - **The drawing.** Tests scroll through long numbers on screens of four sizes, from 45 columns up, and read back every digit. They also read the bits, the names, the formula and the cursor's caption off the bits panel. Another reads back every bit and digit of one number, on screens of random sizes from 20 columns by 4 rows up.
 - **The keys:** which action each stands for, how far the cursor moves, and how typing or pasting builds the text. The longest paste that's tested has 24 million digits.
 - **When a number is written with an exponent.**
-- **That nothing else panics.** Six assumptions are checked at run time, each by an `else panic`, and the libraries have checks of their own.
+- **That nothing else panics.** Twelve assumptions are checked at run time, each by an explicit `panic`, and the libraries have checks of their own.
 
-test/compare.py also types some 340 numbers into the built program, including ties and near ties, and compares each number that's written in full with Python's.
+test/compare.py also types some 340 numbers into the built program, including ties and near ties, and compares each number that's written in full with Python's. It does the same for some 200 calculations in both precisions, including the largest, and there it compares the short forms and the verdicts too.

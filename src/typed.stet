@@ -1,4 +1,4 @@
-// What the user can type: a decimal number, an infinity or a NaN.
+// A number as the user types it, alone or in a calculation: a decimal number, an infinity or a NaN.
 import ./decimals { BigDecimal }
 import ./float { Float, Precision }
 import ./numerals { Numeral }
