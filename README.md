@@ -76,7 +76,7 @@ What a calculation gives, once it has been split into stages. Splitting it is on
 - A number's stage lands just as the text that it shows would alone.
 - Each operation gives the bits that IEEE 754 does, from its operands' stored values and in the chosen precision. That includes overflow, subnormals, infinities and the signs of zeros. Its NaN is the one that `nan` gives, and a minus before a parenthesis flips just the sign bit. src/ieee.stet says what's asked.
 - Each stage's line names its operands, has the true verdict, including its direction and whether it was a tie, and has its stored value underneath. The size of a rounding is worked out exactly, but its short form is only tested.
-- Unrounded and Error are written in full as exactly what they are, and the error is rightly called above, below or none. Unrounded is "undefined" just when an infinity or a NaN was typed or an unrounded divisor is zero, and then so is Error.
+- Unrounded and Error are written in full as exactly what they are, and the error is rightly called above, below or none. Unrounded reads "undefined" in place of digits just when an infinity or a NaN was typed or an unrounded divisor is zero, and then so does Error. A stored infinity or NaN has no digits for its error either.
 - Unless you've edited it, the stored value is the last stage's, so `p` gives just what typing the calculation in the other precision gives. The rules on editing hold with that result as the typed number's bits, and no edit changes a stage.
 
 The proofs begin at the text that's submitted, or the action that a key stands for, and end at the text of those lines.
