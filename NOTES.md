@@ -16,6 +16,8 @@ None.
 10. Every stage of a calculation has the bits that IEEE 754 arithmetic gives in the chosen precision, and its verdict is true.
 11. A calculation's Unrounded and Error are exact, never approximations.
 12. Unless I've edited a calculation's result, `p` gives just what typing the calculation in the other precision gives.
+13. Typing the title's hexadecimal, in that same precision, gives just the bits that it showed.
+14. Every text that was accepted before patterns could be typed gives the same answer as it did then.
 
 ## Other rules
 - The screen opens on 0.1 in double precision, as if it had been typed.
@@ -25,7 +27,7 @@ None.
 - Any other flip or step is an edit. Switching precision converts the edited pattern, and switching back restores every bit of it.
 - Switching precision never undoes an edit, even if it lands on the typed number's bits. Nor does a step that has nowhere to go.
 - A converted NaN keeps its sign and the top of its fraction, and stays quiet or signaling. If none of its set bits survive, its lowest bit is set, so that it's still a NaN.
-- A typed `nan` is the quiet NaN with no payload. Words and the `e` may be in either case. Hexadecimal and digit separators are refused.
+- A typed `nan` is the quiet NaN with no payload. Words and the `e` may be in either case. Digit separators are refused.
 - Any character but Space or an ASCII letter begins a number, as `i` and `n` do. So `,5`, or `−1` with a typographic minus, is refused whole. A letter that isn't a shortcut does nothing.
 - The two zeros aren't each other's neighbors: both lie between the smallest subnormals. A step onto zero, or a number that rounds to it, keeps its sign.
 - As with IEEE 754's nextUp and nextDown, infinity and the largest finite number are neighbors, with an infinite gap.
@@ -37,6 +39,14 @@ None.
 - On a screen that's too small for both panels, the bits scroll along with the decimals. Everything can be reached from 20 columns by 4 rows up, though a narrow screen cuts off the title's hexadecimal.
 - Storing a number scrolls the decimals to the top. Other keys leave them where they are.
 
+### Bit patterns
+- A pattern may stand wherever a number may. It's `0x` and then exactly 8 hexadecimal digits for a single, or exactly 16 for a double, with the `x` and the digits in either case. Any other count of digits, a `+` or `-` of its own, and hexadecimal floats such as `0x1.8p3` are refused.
+- It's another way to write the value that its bits hold, and never changes the precision. In its own precision it's stored bit for bit. In the other its value lands as any number does, and a NaN is converted as an edited one is.
+- For a lone pattern, Typed is the pattern in lowercase, over its value in full, or over the name of an infinity or a NaN. Error reads as for any lone number, so a NaN's is undefined even though its bits were kept.
+- In a calculation it counts as one number, and its stage shows it as it was typed. Its `e` is a digit, so `0x3f80000e-1` is a subtraction, and nothing that begins with `0x` breaks the limit on exponents.
+- The stage of a NaN's pattern is "exact" in either precision, even if it's signaling or loses some of its payload.
+- The opening hint and the "isn't a number" message each show a pattern, and fit in 80 columns.
+
 ### Calculations
 - A calculation is made of numbers, `+`, `-`, `*`, `/` and parentheses. `*` and `/` bind tighter, and otherwise it goes left to right. One number in parentheses is a calculation too.
 - Spaces may stand between those, but a tab or a line break may not. A number's own sign touches the number, and a minus before a parenthesis touches the parenthesis. So `- 1`, `- (1)`, `+(1)` and `--(1)` are refused.
@@ -46,9 +56,10 @@ None.
 - An operation that gives a NaN gives the one that typing `nan` gives. A minus before a parenthesis only flips the sign bit, even a NaN's.
 - The rules on flips, steps and `p` hold for a calculation, with its result's bits standing for those that a typed number lands on.
 - Typed, Unrounded, Error and the stages come between Exact value and Next up. Typed is the text, trimmed.
-- Unrounded is the answer if nothing were ever rounded. Its zero is a single 0, with no sign and no short form. It reads "undefined" if an infinity or a NaN was typed, or an unrounded divisor is zero.
+- Unrounded is the answer if nothing were ever rounded. Its zero is a single 0, with no sign and no short form. It reads "undefined" if an infinity or a NaN was typed, as a word or a pattern, or an unrounded divisor is zero.
 - Error is the stored value minus Unrounded, also after edits, and ends "above the unrounded result" or "below the unrounded result". For equal values, including either zero, it reads "none: the stored value equals the unrounded result". It reads just "undefined" whenever Unrounded does. Otherwise an infinity or a NaN reads as it does for a lone number.
 - A calculation's error is always written as one number, however far apart in size the two are.
 - Where the decimal of Unrounded or Error never ends, its full form is a fraction in lowest terms, with any minus first. One that ends, but would need over 2,000 zeros, is written with an exponent.
 - There's a stage for each number, operation and minus before a parenthesis: the left operand's, then the right's, then the operation. Under each is its stored value in full, or the name of an infinity or a NaN. Edits don't change the stages, but `p` works them out again, even after an edit.
 - A stage's verdict is "overflow", "division by zero" or "invalid" where IEEE 754 signals that, and a finite number that lands on infinity is an overflow too. Otherwise it's "rounded up by" or "rounded down by" the stage's own rounding, with ", a tie" if it was exactly halfway. Up is toward positive infinity. Otherwise it's "exact", as `inf/0` and `nan+1` are.
+- As in IEEE 754, an operation on a signaling NaN is "invalid", even if its other operand is a quiet one. A minus before a parenthesis is "exact", and leaves it signaling.
