@@ -2,6 +2,7 @@
 import extra/term_ui as ui
 import extra/tui { Color, Run, Style }
 import ./float { Field, Float }
+import ./patterns
 
 const bits_per_group = 8
 
@@ -17,8 +18,7 @@ table color_of(field: Field) -> Color {
 pub fn show(value: Float, cursor: Size) {
   require cursor < value.precision.width()
 
-  hex = value.bits().hex(value.precision.width() / 4)
-  ui.panel("{value.precision.name} precision, 0x{hex}", padding: (1, 0), () => {
+  ui.panel("{value.precision.name} precision, {patterns.in_hex(value)}", padding: (1, 0), () => {
     show_fields(value, cursor)
     ui.styled_text([
       Run { text: value.name(), style: Style { bold: true } },

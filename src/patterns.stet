@@ -1,0 +1,17 @@
+// A float's bits in hexadecimal, such as 0x3f800000. The title shows them, and the user types them.
+import ./float { Float, Precision }
+
+const prefix = "0x"
+
+fn digit_count(precision: Precision) -> Size { precision.width() / 4 }
+
+pub fn in_hex(value: Float) -> Text { prefix + value.bits().hex(digit_count(value.precision)) }
+
+// The count of digits says which precision it is.
+pub fn parse(lowercase: Str) -> Float? {
+  digits = try lowercase.strip_prefix(prefix)
+  precision = try Precision.all.first_where(known => digit_count(known) == digits.size)
+  var bits: u64 = 0
+  for digit in digits.bytes { bits = bits * 16 + u64(try digit.to_digit(16)) }
+  Float.from_bits(precision, bits)
+}
