@@ -54,13 +54,16 @@ pub fn negate(value: Float) -> Outcome {
   Outcome { value: Float { ..value, is_negative: not value.is_negative }, verdict: :exact }
 }
 
-// No NaN that can be typed is a signaling one, so a NaN as an operand is never invalid.
 pub fn operate(operator: Operator, left: Float, right: Float) -> Outcome {
   require left.precision == right.precision
   claim result.value.precision == left.precision
     and ieee.is_operation(operator, left, right, result)
 
-  if left.is_nan() or right.is_nan() { return nan(left.precision, :exact) }
+  if left.is_nan() or right.is_nan() {
+    is_signaling = left.kind() == :signaling_nan or right.kind() == :signaling_nan
+    return nan(left.precision, if is_signaling { :invalid } else { :exact })
+  }
+
   match operator {
     :add => add(left, right)
     :subtract => add(left, negate(right).value)

@@ -126,6 +126,16 @@ test "an operation signals just what IEEE 754 does" {
   expect verdict_of(calculation) == verdict
 }
 
+test "any operation on a signaling NaN is invalid, and gives the plain NaN" {
+  signaling = each(single(0x7f80_0001), single(0xffbf_ffff), double(0x7ff4_0000_0000_0000))
+  operator = each(Operator.all)
+  expected = Outcome { value: Float.quiet_nan(signaling.precision, false), verdict: :invalid }
+  for other in landmarks(signaling.precision) + [signaling] {
+    expect operate(operator, signaling, other) == expected
+    expect operate(operator, other, signaling) == expected
+  }
+}
+
 test "a number gets a verdict too" {
   (text, verdict) = each(
     ("-0", "exact"),

@@ -22,8 +22,8 @@ pub spec fn is_negation(operand: Float, outcome: Outcome) -> Bool {
 pub spec fn is_operation(operator: Operator, left: Float, right: Float, outcome: Outcome) -> Bool {
   (value, verdict) = (outcome.value, outcome.verdict)
   is_plain_nan = Typed.nan(false).lands_on(value)
-  if left.is_nan() or right.is_nan() { return is_plain_nan and verdict is :exact }
   if is_invalid(operator, left, right) { return is_plain_nan and verdict is :invalid }
+  if left.is_nan() or right.is_nan() { return is_plain_nan and verdict is :exact }
   if value.is_negative != is_negative(operator, left, right) { return false }
 
   if operator == :divide and right.kind() == :infinity {
@@ -50,9 +50,10 @@ pub spec fn exactly(operator: Operator, left: Fraction, right: Fraction) -> Frac
   }
 }
 
-// This is section 7.2's list, without signaling NaNs, which can't be typed.
+// This is section 7.2's list.
 spec fn is_invalid(operator: Operator, left: Float, right: Float) -> Bool {
   match (operator, left.kind(), right.kind()) {
+    (_, :signaling_nan, _) | (_, _, :signaling_nan) => true
     (:add, :infinity, :infinity) => left.is_negative != right.is_negative
     (:subtract, :infinity, :infinity) => left.is_negative == right.is_negative
     (:multiply, :zero, :infinity) | (:multiply, :infinity, :zero) => true
