@@ -44,8 +44,8 @@ pub fn store(typed: Typed, precision: Precision) -> Outcome {
   claim result.value.precision == precision and ieee.is_stored(typed, result)
 
   value = typed.stored_in(precision)
-  :number(number) = typed else return Outcome { value, verdict: :exact }
-  Outcome { value, verdict: judge(value, ratios.from_decimal(number)) }
+  wanted = typed.as_ratio() else return Outcome { value, verdict: :exact }
+  Outcome { value, verdict: judge(value, wanted) }
 }
 
 pub fn negate(value: Float) -> Outcome {

@@ -145,6 +145,12 @@ test "a number gets a verdict too" {
     ("-1e39", "overflow"),
     ("inf", "exact"),
     ("nan", "exact"),
+    ("0x3dcccccd", "exact"),
+    ("0x3ff0000010000000", "down 5.960…e-8 tie"),
+    ("0x8000000000000001", "up 4.940…e-324"),
+    ("0x7fefffffffffffff", "overflow"),
+    ("0x7ff0000000000000", "exact"),
+    ("0x7ff0000000000001", "exact"),
   )
   expect described(store(lone(text), :single).verdict) == verdict
 }

@@ -4,7 +4,6 @@ import ./calculation { Calculation, Stage }
 import ./exact
 import ./float { Float }
 import ./fractions
-import ./numerals
 import ./ratios { Ratio }
 import ./report { Reading, distance_digits, value_digits }
 import ./working
@@ -69,11 +68,7 @@ fn stage_reading(at: Size, stage: Stage, outcome: Outcome) -> Reading {
   Reading {
     label: stage_name(at),
     summary: "{stage_text(stage)}: {verdict_text(outcome.verdict)}",
-    digits: if exact.value_of(outcome.value) is some(number) {
-      number.in_full()
-    } else {
-      outcome.value.name()
-    },
+    digits: report.digits_or_name(outcome.value),
   }
 }
 
@@ -139,10 +134,7 @@ spec fn shows_stage(reading: Reading, at: Int, stage: Stage, outcome: Outcome) -
 
   reading.label == "#{at + 1}"
     and tells_verdict(reading.summary, what, outcome.verdict)
-    and match exact.value_of(outcome.value) {
-      some(number) => numerals.spells(reading.digits, number)
-      none => reading.digits == outcome.value.name()
-    }
+    and report.shows_digits_or_name(reading.digits, outcome.value)
 }
 
 spec fn tells_verdict(summary: [u8], what: [u8], verdict: Verdict) -> Bool {

@@ -3,15 +3,15 @@
 import big { power }
 import ./arithmetic { Operator, Outcome }
 import ./float { Float }
-import ./fractions { Fraction, of_decimal, of_float }
+import ./fractions { Fraction, of_float }
 import ./neighbors { Direction, neighbor }
 import ./rounding { is_nearest }
 import ./typed { Typed }
 
 pub spec fn is_stored(typed: Typed, outcome: Outcome) -> Bool {
-  typed.lands_on(outcome.value) and match typed {
-    :number(number) => is_true_of(outcome, of_decimal(number))
-    else => outcome.verdict is :exact
+  typed.lands_on(outcome.value) and match typed.as_fraction() {
+    some(wanted) => is_true_of(outcome, wanted)
+    none => outcome.verdict is :exact
   }
 }
 

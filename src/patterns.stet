@@ -15,3 +15,11 @@ pub fn parse(lowercase: Str) -> Float? {
   for digit in digits.bytes { bits = bits * 16 + u64(try digit.to_digit(16)) }
   Float.from_bits(precision, bits)
 }
+
+// Whether the text, which is in lowercase, is a way to write these bits.
+pub spec fn is_written(text: [u8], value: Float) -> Bool {
+  text.size == 2 + (if value.precision == :single { 8 } else { 16 })
+    and text[..2] == "0x"
+    and (every c in text[2..] { digit_of(c) < 16 })
+    and value_of_digits(text[2..], 16) == value.bits()
+}

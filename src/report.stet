@@ -7,6 +7,7 @@ import ./exact
 import ./float { Float }
 import ./neighbors { Direction, neighbor }
 import ./numerals { spells }
+import ./patterns
 import ./typed { Typed }
 
 // `summary` is a short line. `digits` is the number in full, of any length. Either may be empty.
@@ -66,13 +67,25 @@ fn value_reading(label: Str, value: Float) -> Reading {
 }
 
 fn typed_reading(typed: Typed) -> Reading {
+  label = "Typed"
   digits = match typed {
     :number(number) => number.in_full()
     :infinity(is_negative) => if is_negative { "-infinity" } else { "infinity" }
     :nan(is_negative) => if is_negative { "-NaN" } else { "NaN" }
+    :pattern(pattern) => return Reading {
+      label,
+      summary: patterns.in_hex(pattern),
+      digits: digits_or_name(pattern),
+    }
   }
 
-  Reading { label: "Typed", digits }
+  Reading { label, digits }
+}
+
+pub fn digits_or_name(value: Float) -> Text {
+  claim shows_digits_or_name(result, value)
+
+  if exact.value_of(value) is some(number) { number.in_full() } else { value.name() }
 }
 
 const error_label = "Error"
@@ -85,20 +98,24 @@ fn error_reading(stored: Float, typed: Typed) -> Reading {
   claim tells_side(result.summary, stored, typed)
   claim tells_if_same(result.summary, stored, typed)
 
-  if typed is :number(wanted) and exact.value_of(stored) is some(number) {
-    return finite_error_reading(number, wanted)
+  if stored.is_nan() { return Reading { label: error_label, summary: nan_error } }
+
+  wanted = typed.as_decimal() else {
+    // An infinity or a NaN was typed, and it stays one in either precision.
+    landed = typed.stored_in(stored.precision)
+    summary = if landed.is_nan() {
+      nan_error
+    } else if landed == stored {
+      no_error
+    } else {
+      "infinite"
+    }
+
+    return Reading { label: error_label, summary }
   }
 
-  summary = if stored.is_nan() or typed is :nan(_) {
-    nan_error
-  } else if typed is :infinity(is_negative)
-      and stored == Float.infinity(stored.precision, is_negative) {
-    no_error
-  } else {
-    "infinite"
-  }
-
-  Reading { label: error_label, summary }
+  number = exact.value_of(stored) else return Reading { label: error_label, summary: "infinite" }
+  finite_error_reading(number, wanted)
 }
 
 fn finite_error_reading(stored: BigDecimal, typed: BigDecimal) -> Reading {
@@ -153,6 +170,7 @@ spec fn has_right_digits(reading: Reading, stored: Float, entry: Entry) -> Bool 
     "Exact value" => shows_value(reading.digits, stored)
     "Typed" => entry is :lone(typed) and match typed {
       :number(wanted) => spells(reading.digits, wanted)
+      :pattern(pattern) => shows_digits_or_name(reading.digits, pattern)
       else => typed.is_written(reading.digits.lower_ascii())
     }
     "Error" => entry is :lone(typed) and shows_error(reading.digits, stored, typed)
@@ -173,8 +191,16 @@ spec fn shows_value(digits: [u8], value: Float?) -> Bool {
   shows(digits, if value is some(found) { exact.value_of(found) } else { none })
 }
 
+pub spec fn shows_digits_or_name(digits: [u8], value: Float) -> Bool {
+  match exact.value_of(value) {
+    some(number) => spells(digits, number)
+    none => digits == value.name()
+  }
+}
+
 spec fn shows_error(digits: [u8], stored: Float, typed: Typed) -> Bool {
-  (some(number), :number(wanted)) = (exact.value_of(stored), typed) else return digits == ""
+  (some(number), some(wanted)) =
+    (exact.value_of(stored), typed.as_decimal()) else return digits == ""
   match number.minus(wanted) {
     some(error) => if error.digits.value() == 0 { digits == "" } else { spells(digits, error) }
     none => any left: Text {
@@ -185,9 +211,11 @@ spec fn shows_error(digits: [u8], stored: Float, typed: Typed) -> Bool {
   }
 }
 
-// Whether the error's line compares the two rightly, and a gap's line gives the right power of two.
+// Whether a typed pattern is given, the error's line compares the two rightly, and a gap's line
+// gives the right power of two.
 spec fn has_right_summary(reading: Reading, stored: Float, entry: Entry) -> Bool {
   match reading.label {
+    "Typed" if entry is :lone(:pattern(pattern)) => patterns.is_written(reading.summary, pattern)
     "Error" => entry is :lone(typed)
       and tells_side(reading.summary, stored, typed)
       and tells_if_same(reading.summary, stored, typed)
@@ -198,7 +226,7 @@ spec fn has_right_summary(reading: Reading, stored: Float, entry: Entry) -> Bool
 }
 
 spec fn tells_side(summary: Str, stored: Float, typed: Typed) -> Bool {
-  (some(number), :number(wanted)) = (exact.value_of(stored), typed) else return true
+  (some(number), some(wanted)) = (exact.value_of(stored), typed.as_decimal()) else return true
   error = number.minus(wanted) else return true
   if error.digits.value() == 0 { return summary.starts_with("none: ") }
   if error.is_negative { return summary.ends_with("is below what was typed") }
@@ -213,17 +241,21 @@ spec fn tells_if_same(summary: Str, stored: Float, typed: Typed) -> Bool {
 }
 
 spec fn are_opposite_zeros(stored: Float, typed: Typed) -> Bool {
-  :number(wanted) = typed else return false
+  wanted = typed.as_decimal() else return false
   wanted.digits.value() == 0 and stored.kind() == :zero and stored.is_negative != wanted.is_negative
 }
 
 spec fn has_same_value_and_sign(stored: Float, typed: Typed) -> Bool {
-  match typed {
-    :number(wanted) => stored.is_negative == wanted.is_negative
+  if typed.as_decimal() is some(wanted) {
+    return stored.is_negative == wanted.is_negative
       and exact.value_of(stored) is some(number)
       and number.is_equal_to(wanted)
-    :infinity(is_negative) => stored.kind() == :infinity and stored.is_negative == is_negative
-    :nan(_) => false
+  }
+
+  stored.kind() == :infinity and match typed {
+    :infinity(is_negative) => stored.is_negative == is_negative
+    :pattern(pattern) => pattern.kind() == :infinity and stored.is_negative == pattern.is_negative
+    else => false
   }
 }
 

@@ -1,3 +1,4 @@
+import ./float { Precision }
 import ./samples { double, entry, lone, on_machine, single }
 
 fn summaries(stored: Float, typed: Str) -> List<Text> {
@@ -174,4 +175,21 @@ test "the error stays exact when what was typed is far out of range" {
     summary: "stored - typed, too far apart in size to write as one number",
     digits: "1 - (1e-999999999)",
   }
+}
+
+test "a pattern's error reads as that of its value, typed as a word or a decimal" (
+  pattern: Float,
+  other: Float,
+) {
+  zero = Float.zero(pattern.precision, pattern.is_negative)
+  infinity = Float.infinity(pattern.precision, pattern.is_negative)
+  value = each(pattern, zero, infinity, Float { ..infinity, fraction: 1 })
+  text = match exact.value_of(value) {
+    some(number) => number.in_full()
+    none => if value.is_nan() { "nan" } else if value.is_negative { "-inf" } else { "inf" }
+  }
+
+  landed = lone(text).stored_in(each(Precision.all))
+  stored = each(other, landed, Float { ..landed, is_negative: not landed.is_negative })
+  expect error_reading(stored, :pattern(value)) == error_reading(stored, lone(text))
 }

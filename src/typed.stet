@@ -1,10 +1,20 @@
-// A number as the user types it, alone or in a calculation: a decimal number, an infinity or a NaN.
+// A number as the user types it, alone or in a calculation: a decimal number, an infinity, a NaN
+// or a bit pattern.
 import ./decimals { BigDecimal }
+import ./exact
 import ./float { Float, Precision }
+import ./fractions { Fraction }
 import ./numerals { Numeral }
+import ./patterns
+import ./ratios { Ratio }
 import ./rounding
 
-pub type Typed = number(BigDecimal) | infinity(is_negative: Bool) | nan(is_negative: Bool)
+// A pattern's precision is the one that it was written in.
+pub type Typed =
+  | number(BigDecimal)
+  | infinity(is_negative: Bool)
+  | nan(is_negative: Bool)
+  | pattern(Float)
 
 pub fn parse(text: Str) -> Typed? {
   claim every typed: Typed {
@@ -17,6 +27,8 @@ pub fn parse(text: Str) -> Typed? {
   }
 
   lowercase = text.trim().lower_ascii()
+  if patterns.parse(lowercase) is some(pattern) { return Typed.pattern(pattern) }
+
   (is_negative, unsigned) = decimals.split_sign(lowercase)
   match unsigned {
     "inf" | "infinity" => Typed.infinity(is_negative)
@@ -34,6 +46,7 @@ pub spec fn Typed.is_written(self, text: [u8]) -> Bool {
     :infinity(is_negative) =>
       is_word(text, is_negative, "inf") or is_word(text, is_negative, "infinity")
     :nan(is_negative) => is_word(text, is_negative, "nan")
+    :pattern(pattern) => patterns.is_written(text, pattern)
   }
 }
 
@@ -48,6 +61,7 @@ pub fn Typed.stored_in(self, precision: Precision) -> Float {
     :number(number) => rounding.nearest(number, precision)
     :infinity(is_negative) => Float.infinity(precision, is_negative)
     :nan(is_negative) => Float.quiet_nan(precision, is_negative)
+    :pattern(pattern) => rounding.convert(pattern, precision)
   }
 }
 
@@ -59,6 +73,42 @@ pub spec fn Typed.lands_on(self, stored: Float) -> Bool {
     :nan(is_negative) => stored.kind() == :quiet_nan
       and stored.is_negative == is_negative
       and stored.fraction == stored.precision.quiet_bit()
+    :pattern(pattern) => rounding.converts_to(pattern, stored)
+  }
+}
+
+// Returns none for an infinity or a NaN, however it was written.
+pub fn Typed.as_decimal(self) -> BigDecimal? {
+  claim if self is :number(number) { result == number }
+  claim if self is :pattern(pattern) { result == exact.value_of(pattern) }
+  claim if self is :infinity(_) | :nan(_) { result is none }
+
+  match self {
+    :number(number) => number
+    :pattern(pattern) => exact.value_of(pattern)
+    :infinity(_) | :nan(_) => none
+  }
+}
+
+// The same value, for a number whose exponent is small enough to multiply out.
+pub fn Typed.as_ratio(self) -> Ratio? {
+  claim match result {
+    some(ratio) => @as_fraction() == ratio.value()
+    none => @as_fraction() is none
+  }
+
+  match self {
+    :number(number) => ratios.from_decimal(number)
+    :pattern(pattern) if pattern.is_finite() => exact.ratio_of(pattern)
+    :pattern(_) | :infinity(_) | :nan(_) => none
+  }
+}
+
+pub spec fn Typed.as_fraction(self) -> Fraction? {
+  match self {
+    :number(number) => fractions.of_decimal(number)
+    :pattern(pattern) if pattern.is_finite() => fractions.of_float(pattern)
+    else => none
   }
 }
 

@@ -1,4 +1,5 @@
 // A Session runs the view with no terminal.
+import ./float { Float }
 import ./report { Reading }
 
 const up = "\x1b[A"
@@ -534,4 +535,107 @@ test "50 numbers are allowed, and a lone number has no limits" {
   expect Screen.after("{ones(50)}\r").line("Exact value").digits == "50"
   expect Screen.after("1e401\r").line("Exact value").summary == "positive infinity"
   expect Screen.after("1e401\r").stages().is_empty()
+}
+
+test "a pattern is stored bit for bit, and a step is measured from its value" {
+  var screen = Screen.after("0x3fd3333333333334\r")
+  expect screen.bits() == 0x3fd3_3333_3333_3334
+  expect decimal_rows(screen.press("")).map(row => row.trim())[2..5] == [
+    "Typed        0x3fd3333333333334",
+    "0.3000000000000000444089209850062616169452667236328125",
+    "Error        {same_value}",
+  ]
+
+  _ = screen.press(down)
+  expect screen.bits() == 0x3fd3_3333_3333_3333
+  expect screen.line("Error").summary == "-5.551…e-17: the stored value is below what was typed"
+}
+
+test "a single's pattern doesn't change the precision, and is shown in lowercase" {
+  (keys, title) =
+    each(("", "double precision, 0x3fb99999a0000000 "), ("p", "single precision, 0x3dcccccd "))
+  var screen = Screen.after("0X3DCCCCCD\r")
+  expect screen.press(keys).text().contains(title)
+  expect screen.line("Typed")
+    == Reading { label: "Typed", summary: "0x3dcccccd", digits: "0.100000001490116119384765625" }
+  expect screen.line("Error") == Reading { label: "Error", summary: same_value }
+}
+
+test "a double's pattern is rounded in single precision, and p brings all of it back" {
+  var screen = Screen.after("p0x3ff0000010000000\r")
+  expect screen.bits() == 0x3f80_0000
+  expect screen.line("Error").summary == "-5.960…e-8: the stored value is below what was typed"
+  expect screen.press("{up}{down}p").text().contains("0x3ff0000010000000")
+}
+
+test "a pattern may be a zero, an infinity or a subnormal" {
+  (keys, bits, name, digits) = each(
+    ("0x80000000\r", "0x8000000000000000 ", "negative zero", "-0"),
+    ("0xff800000\r", "0xfff0000000000000 ", "negative infinity", "negative infinity"),
+    ("0x00000001\r", "0x36a0000000000000 ", "positive normal number", smallest_single),
+    ("0x00000001\rp", "0x00000001 ", "positive subnormal number", smallest_single),
+  )
+  var screen = Screen.after(keys)
+  expect screen.press("").text().lines()[1].contains(bits)
+  expect screen.line("Exact value").summary.ends_with(name)
+  expect screen.line("Typed") == Reading { label: "Typed", summary: keys[..10], digits }
+  expect screen.line("Error").summary == same_value
+}
+
+const smallest_single = "0.{"0".repeat(44)}140129846432481707092372958328991613128026194187651"
+  + "577175706828388979108268586060148663818836212158203125"
+
+test "a NaN's pattern keeps its payload, and is converted as an edited NaN is" {
+  var screen = Screen.after("0xfff4000000000001\r")
+  expect screen.bits() == 0xfff4_0000_0000_0001
+  expect screen.line("Typed").digits == "signaling NaN, sign bit set"
+  expect screen.line("Error").summary == report.nan_error
+  expect screen.press("p").text().contains("single precision, 0xffa00000 ")
+  expect screen.press("  p").text().contains("double precision, 0xfff4000000000001 ")
+}
+
+test "typing the title's hexadecimal gives the bits that it showed" (value: Float) {
+  switch = if value.precision == :single { "p" } else { "" }
+  var shown = Screen.after(switch)
+  shown.app.apply(:enter(:lone(:pattern(value))))
+  title = shown.press("").text().lines()[1].words().first_where(word => word.starts_with("0x"))
+  expect Screen.after("{switch}{title else panic("there's none")}\r").app.inspector.stored == value
+}
+
+test "a pattern with a sign or the wrong digits is refused, and leaves the value alone" {
+  text = each(
+    "0x",
+    "0x1",
+    "0x3f80000",
+    "0x3f8000000",
+    "0x3f80000g",
+    "0x1.8p3",
+    "-0x3f800000",
+    "+0x3f800000",
+    "1*-0x3f800000",
+  )
+  expect screen_after("{text}\r").contains("That isn't a number")
+  expect screen_after("{text}\r{escape}") == screen_after("")
+}
+
+test "a pattern is one number of a calculation" {
+  screen = Screen.after("0x3dcccccd-0.1\r")
+  expect screen.bits() == 0x3e19_9999_9800_0000
+  expect screen.line("Unrounded").digits == "0.000000001490116119384765625"
+  expect screen.line("Error").summary
+    == "-5.551…e-18: the stored value is below the unrounded result"
+  expect screen.line("#1").summary == "0x3dcccccd: exact"
+  expect Screen.after("0x3dcccccd-0.1\rp").line("Exact value").summary == "positive zero"
+}
+
+test "a minus may stand before a pattern's parenthesis, or subtract it" {
+  (text, value) = each(("-(0x3f800000)", "-1"), ("3-0x3f800000", "2"))
+  expect Screen.after("{text}\r").line("Exact value").digits == value
+}
+
+test "a signaling NaN survives a minus, and makes an operation invalid" {
+  var screen = Screen.after("p-(0X7F800001)+1\r")
+  expect screen.stages() == ["0X7F800001: exact", "-#1: exact", "1: exact", "#2 + #3: invalid"]
+  expect screen.line("#2").digits == "signaling NaN, sign bit set" and screen.bits() == 0x7fc0_0000
+  expect screen.line(each("Unrounded", "Error")).summary == "undefined"
 }

@@ -61,8 +61,7 @@ pub fn unrounded_result(calculation: Calculation) -> Ratio? {
     }
 
     value = match stage {
-      :number(_, :number(number)) => ratios.from_decimal(number)
-      :number(_, _) => return none
+      :number(_, number) => try number.as_ratio()
       :negation(operand) => done[operand].negated()
       :operation(left, operator, right) => try operator.unrounded(done[left], done[right])
     }
@@ -78,7 +77,7 @@ spec fn unrounded(stages: [Stage], at: Int) -> Fraction {
   decreases max(at, 0)
 
   match stages.get(at) {
-    some(:number(_, :number(number))) => fractions.of_decimal(number)
+    some(:number(_, typed)) if typed.as_fraction() is some(number) => number
     some(:negation(operand)) if operand < at => unrounded(stages, operand).negated()
     some(:operation(left, operator, right)) if left < at and right < at =>
       ieee.exactly(operator, unrounded(stages, left), unrounded(stages, right))
@@ -88,7 +87,7 @@ spec fn unrounded(stages: [Stage], at: Int) -> Fraction {
 
 spec fn is_defined(stages: [Stage], at: Int) -> Bool {
   match stages.get(at) {
-    some(:number(_, typed)) => typed is :number(_)
+    some(:number(_, typed)) => typed.as_fraction() is not none
     some(:operation(_, :divide, divisor)) => unrounded(stages, divisor).top != 0
     else => true
   }

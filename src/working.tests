@@ -37,3 +37,7 @@ test "the unrounded result is exact, whatever the machine would do" {
 test "there's no unrounded result after an infinity, a NaN or a divisor of zero" {
   expect unrounded_result(parsed(each("1/inf", "0*nan", "0*(1/(0.1+0.2-0.3))", "1/(1/0)"))) is none
 }
+
+test "nor is there after the pattern of an infinity or a NaN, or one that divides by zero" {
+  expect unrounded_result(parsed(each("1/0x7f800000", "0*0xffc00000", "1/0x80000000"))) is none
+}
