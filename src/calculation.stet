@@ -1,6 +1,7 @@
 // Reads a calculation such as 0.1 + 0.2 into its stages.
 import ./arithmetic { Operator }
 import ./decimals
+import ./patterns
 import ./typed { Typed }
 
 // An operand is the position of an earlier stage.
@@ -72,6 +73,7 @@ fn looks_like_number(word: [u8]) -> Bool {
 }
 
 fn is_exponent_too_large(word: [u8]) -> Bool {
+  if patterns.has_prefix(word) { return false }  // Its e is a digit.
   marker = word.find_where(c => c is 'e' | 'E') else return false
   digits = word[marker + 1..].trim_chars(signs)
   if digits.is_empty() or not digits.all(c => c.is_digit()) { return false }
@@ -155,10 +157,11 @@ fn Parser.eat(edit self, token: Str) -> Bool {
 const signs = ascii_set("+-")
 const word_characters = ascii_set_where(c => c is '0'..='9' | '.' | 'a'..='z' | 'A'..='Z')
 
-// How much of the text's start could be one number with no sign. No number ends in an e, so a sign
-// after one is the exponent's.
+// How much of the text's start could be one number with no sign. Only a pattern can end in an e, so
+// a sign after any other e is the exponent's.
 fn word_size(text: [u8]) -> Size {
   size = text.skip(0, word_characters)
+  if patterns.has_prefix(text) { return size }
   if text[..size].last() is some('e' | 'E') and text.get(size) is some('+' | '-') {
     return text.skip(size + 1, word_characters)
   }

@@ -27,6 +27,12 @@ test "a sign belongs to its number or its exponent, and only a minus before ( is
   expect stages_of("-(1)*2") == "1 -@0 2 @1*@2"
 }
 
+test "a pattern's e is a digit, so a sign after it is an operator" {
+  expect stages_of("0x3f80000e-1") == "0x3f80000e 1 @0-@1"
+  expect stages_of("0X3F80000E+1e+1") == "0X3F80000E 1e+1 @0+@1"
+  expect stages_of("0x3ff000000000000e--1") == "0x3ff000000000000e -1 @0-@1"
+}
+
 test "a malformed calculation is refused" {
   text = each(
     "",
@@ -58,6 +64,10 @@ test "a malformed calculation is refused" {
     "1+2é",
     "1,5+2",
     "0x10+1",
+    "1--0x3f800000",
+    "(+0x3f800000)",
+    "1e-0x3f800000",
+    "0x3f80000e+e",
     "2^3",
   )
   expect parse(text) is none
@@ -69,7 +79,9 @@ test "the text is kept, trimmed" {
 
 type Tree = leaf(u8) | minus(Tree) | bracket(Tree) | node(Tree, Operator, Tree, spaces: u8)
 
-const leaves: List<Text> = ["1", "-2", "+3.", ".5e-7", "-6E+2", "7e1", "inf", "-NaN"]
+const leaves: List<Text> = [
+  "1", "-2", "+3.", ".5e-7", "-6E+2", "7e1", "inf", "-NaN", "0x3e80000e", "0X3FE000000000099E",
+]
 
 fn Tree.binding(self) -> Int {
   match self {
@@ -117,6 +129,8 @@ fn sum_of(term: Str, count: Size) -> Text { List.filled(count, "{term}").join("+
 test "a calculation may go right up to each limit" {
   text = each(
     sum_of("-1e+1", 50),
+    sum_of("0x3f80000e", 50),
+    "0x3e800000*0X3FE0000000000401*0x3f80000e-401",
     "  1+{"0".repeat(1_998)}  ",
     "{"(".repeat(999)}12{")".repeat(999)}",
     "1e400*1E-400",
@@ -129,6 +143,8 @@ test "a calculation that's over a limit is refused, and just that limit is given
   (text, limit) = each(
     (sum_of("1", 51), Limit.numbers),
     (sum_of("NaN", 51), Limit.numbers),
+    (sum_of("0x3f80000e", 51), Limit.numbers),
+    ("0x3f80000e-1e401", Limit.exponent),
     ("1+{"0".repeat(1_999)}", Limit.characters),
     ("1{" ".repeat(1_998)}+1", Limit.characters),
     ("1e401*1", Limit.exponent),
@@ -145,5 +161,10 @@ test "every broken limit is given, even if the calculation is malformed too" {
 
 test "a mistake that breaks no limit is given none" {
   text = each("1e401x+1", "1e+", sum_of("x", 51), "1+{"é".repeat(1_998)}", "-{"1".repeat(3_000)}x")
+  expect broken_limits(text).is_empty() and parse(text) is none
+}
+
+test "a mistyped pattern has no exponent to break the limit" {
+  text = each("0x3e80000+1", "1*-0x3e800000", "0x1e+401", "-0x3e800000")
   expect broken_limits(text).is_empty() and parse(text) is none
 }

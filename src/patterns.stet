@@ -7,6 +7,9 @@ fn digit_count(precision: Precision) -> Size { precision.width() / 4 }
 
 pub fn in_hex(value: Float) -> Text { prefix + value.bits().hex(digit_count(value.precision)) }
 
+// Whether the text begins as a pattern does, in either case. The rest may be mistyped.
+pub fn has_prefix(text: [u8]) -> Bool { text.first_items(prefix.size).equals_no_case_ascii(prefix) }
+
 // The count of digits says which precision it is.
 pub fn parse(lowercase: Str) -> Float? {
   digits = try lowercase.strip_prefix(prefix)

@@ -628,6 +628,14 @@ test "a pattern is one number of a calculation" {
   expect Screen.after("0x3dcccccd-0.1\rp").line("Exact value").summary == "positive zero"
 }
 
+test "an e among a pattern's digits isn't an exponent" {
+  screen = Screen.after("0x3e800000+0x3f80000e-1\r")
+  expect screen.bits() == 0x3fd0_0007_0000_0000
+  expect screen.line("Exact value").digits == "0.2500016689300537109375"
+  expect screen.stages()
+    == ["0x3e800000: exact", "0x3f80000e: exact", "#1 + #2: exact", "1: exact", "#3 - #4: exact"]
+}
+
 test "a minus may stand before a pattern's parenthesis, or subtract it" {
   (text, value) = each(("-(0x3f800000)", "-1"), ("3-0x3f800000", "2"))
   expect Screen.after("{text}\r").line("Exact value").digits == value
