@@ -5,7 +5,7 @@ import ./app { App, Draft, Refusal }
 import ./bits_panel
 import ./readings_panel
 
-const hint = " Type a number or calculation: 0.1+0.2, -2.5e-7, inf or nan."
+const hint = " Type a number or calculation: 0.1+0.2, -2.5e-7, 0x3f800000, inf or nan."
 
 const inspecting_help: List<(Text, Text)> = [
   ("←→", "move"),
@@ -76,7 +76,7 @@ fn number_line(edit app: App) {
 
 fn refusal_message(refusal: Refusal) -> Text {
   if refusal.broken_limits.is_empty() {
-    return " That isn't a number. Try 0.1, -2.5e-7, inf, nan or 0.1+0.2."
+    return " That isn't a number. Try 0.1, -2.5e-7, 0x3f800000, inf, nan or 0.1+0.2."
   }
 
   limits = refusal.broken_limits.map(limit => match limit {

@@ -647,3 +647,10 @@ test "a signaling NaN survives a minus, and makes an operation invalid" {
   expect screen.line("#2").digits == "signaling NaN, sign bit set" and screen.bits() == 0x7fc0_0000
   expect screen.line(each("Unrounded", "Error")).summary == "undefined"
 }
+
+test "the hint and the refusal each show a pattern, and fit in a row of 80 columns" {
+  expect screen_after("").lines()[0].trim()
+    == "Type a number or calculation: 0.1+0.2, -2.5e-7, 0x3f800000, inf or nan."
+  expect screen_after("0x\r").lines()[1].trim()
+    == "That isn't a number. Try 0.1, -2.5e-7, 0x3f800000, inf, nan or 0.1+0.2."
+}
