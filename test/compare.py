@@ -121,11 +121,29 @@ def nearest_double(text):
     return struct.pack(">d", value).hex(), value, up, down
 
 
+def in_decimal(text):
+    """Writes a bit pattern's value as a decimal, and leaves any other number as it is."""
+    if text[:2].lower() != "0x":
+        return text
+    (value,) = struct.unpack(">f" if len(text) == 10 else ">d", bytes.fromhex(text[2:]))
+    return str(Decimal(value)).replace("Infinity", "inf")
+
+
+def random_pattern(rng, lowest_power, highest_power):
+    """Returns a finite single or double, in either case, which often ends in an e."""
+    power = rng.randint(lowest_power, highest_power)
+    layout = rng.choice([">f", ">d"]) if -44 <= power <= 37 else ">d"
+    digits = struct.pack(layout, rng.choice([-1, 1]) * rng.uniform(1, 9) * 10.0**power).hex()
+    text = f"0x{digits[:-1]}{rng.choice([digits[-1], 'e'])}"
+    return rng.choice([text, text.upper()])
+
+
 def check(terminal, text, nearest):
-    pattern, *floats = nearest(text)
+    typed = in_decimal(text)
+    pattern, *floats = nearest(typed)
     value, up, down = map(Decimal, floats)
-    error = [value - Decimal(text)] if value != Decimal(text) else []
-    numbers = [value, Decimal(text), *error, up, up - value, down, value - down]
+    error = [value - Decimal(typed)] if value != Decimal(typed) else []
+    numbers = [value, Decimal(typed), *error, up, up - value, down, value - down]
     expected = [format(number.normalize(), "f") for number in numbers]
 
     def is_shown(lines):
@@ -163,9 +181,11 @@ def in_brief(number, size):
 def in_full(number):
     numerator, denominator = Decimal(number.numerator), Decimal(number.denominator)
     try:
-        return format((numerator / denominator).normalize(), "f")
+        ended = (numerator / denominator).normalize()
     except decimal.Inexact:
         return f"{numerator}/{denominator}"
+    zeros = max(-ended.adjusted(), ended.as_tuple().exponent)
+    return format(ended, "e" if zeros > 2_000 else "f").replace("+", "")
 
 
 class Calculation:
@@ -181,8 +201,9 @@ class Calculation:
 
     def work(self, tree):
         if isinstance(tree, str):
-            value = LIBC.strtof(tree.encode(), None) if self.is_single else float(tree)
-            exact = None if tree.endswith(("inf", "nan")) else Fraction(Decimal(tree))
+            typed = in_decimal(tree)
+            value = LIBC.strtof(typed.encode(), None) if self.is_single else float(typed)
+            exact = None if typed.endswith(("inf", "nan")) else Fraction(Decimal(typed))
             self.add_stage(tree, value, self.verdict(value, exact))
             return tree, value, exact
 
@@ -265,12 +286,17 @@ def check_calculation(terminal, tree, lines_in_view=None):
         terminal.wait_for(is_shown, f"0x{pattern} and {expected}")
 
 
-def random_tree(rng, numbers):
+def random_tree(rng, numbers, leaf):
     if rng.random() < 0.1:
-        return "-", random_tree(rng, numbers)
+        return "-", random_tree(rng, numbers, leaf)
     if numbers > 1:
         left = rng.randrange(1, numbers)
-        return rng.choice("+-*/"), random_tree(rng, left), random_tree(rng, numbers - left)
+        symbol = rng.choice("+-*/")
+        return symbol, random_tree(rng, left, leaf), random_tree(rng, numbers - left, leaf)
+    return leaf(rng)
+
+
+def random_number(rng):
     edges = "0 1 2 3 0.1 16777216 9007199254740993 5e-324 1e-45 3e38 1e308 1e-400 inf nan".split()
     drawn = f"{rng.random():.{rng.randint(1, 20)}f}e{rng.randint(-20, 20)}"
     return rng.choice(["", "", "-"]) + rng.choice([rng.choice(edges), drawn])
@@ -278,7 +304,7 @@ def random_tree(rng, numbers):
 
 def check_calculations(terminal, rng):
     for _ in range(200):
-        check_calculation(terminal, random_tree(rng, rng.randint(2, 5)))
+        check_calculation(terminal, random_tree(rng, rng.randint(2, 5), random_number))
 
     # This is near all three limits, and its fractions have some 20,000 digits.
     largest = "1"
@@ -293,6 +319,29 @@ def check_calculations(terminal, rng):
     check_calculation(terminal, deepest, lines_in_view=30)
 
 
+def random_operand(rng):
+    edges = "0x80000000 0x00000001 0x0000000000000001 0x7fefffffffffffff 0xff800000".split()
+    return rng.choice([rng.choice(edges), random_pattern(rng, -50, 45), random_number(rng)])
+
+
+def check_patterns(terminal, rng):
+    """Starts and ends in double precision."""
+    for nearest, powers in [(nearest_double, (-320, 307)), (nearest_single, (-43, 37))]:
+        for _ in range(20):
+            check(terminal, random_pattern(rng, *powers), nearest)
+        terminal.send("p")
+
+    for _ in range(40):
+        check_calculation(terminal, random_tree(rng, rng.randint(2, 4), random_operand))
+
+    # These have 50 patterns. The product has over 50,000 places, and the quotient never ends.
+    for symbol in "*/":
+        largest = "0x001fffffffffffff"
+        for _ in range(49):
+            largest = symbol, largest, f"0x001{rng.getrandbits(52) | 1:013x}"
+        check_calculation(terminal, largest, lines_in_view=4)
+
+
 def main():
     rng = random.Random(754)
     terminal = Terminal()
@@ -300,6 +349,7 @@ def main():
     for text in ["5e-324", "-5e-324", "-0", "1e-400", *samples(rng, nearest_double, -323, 307)]:
         check(terminal, text, nearest_double)
     check_calculations(terminal, random.Random(2008))
+    check_patterns(terminal, random.Random(16))
 
     terminal.send("p")
     for text in samples(rng, nearest_single, -44, 37):
