@@ -1,6 +1,7 @@
 // What the user can enter: a lone number, or a calculation.
 import ./calculation { Calculation }
 import ./float { Float, Precision }
+import ./patterns
 import ./typed { Typed }
 import ./working
 
@@ -34,5 +35,12 @@ pub spec fn Entry.lands_on(self, stored: Float) -> Bool {
   match self {
     :lone(number) => number.lands_on(stored)
     :calculation(calculation) => stored == working.stored_result(calculation, stored.precision)
+  }
+}
+
+// Typing the title's hexadecimal, in that same precision, gives just the bits that it showed.
+pub proof fn title_can_be_typed(shown: Float) {
+  claim if parse(patterns.in_hex(shown)) returns parsed {
+    parsed is some(:lone(number)) and number.stored_in(shown.precision) == shown
   }
 }

@@ -5,13 +5,19 @@ const prefix = "0x"
 
 fn digit_count(precision: Precision) -> Size { precision.width() / 4 }
 
-pub fn in_hex(value: Float) -> Text { prefix + value.bits().hex(digit_count(value.precision)) }
+pub fn in_hex(value: Float) -> Text {
+  claim is_written(result, value) and result == result.trim().lower_ascii()
+
+  prefix + value.bits().hex(digit_count(value.precision))
+}
 
 // Whether the text begins as a pattern does, in either case. The rest may be mistyped.
 pub fn has_prefix(text: [u8]) -> Bool { text.first_items(prefix.size).equals_no_case_ascii(prefix) }
 
 // The count of digits says which precision it is.
 pub fn parse(lowercase: Str) -> Float? {
+  claim every value: Float { (result == value) == is_written(lowercase, value) }
+
   digits = try lowercase.strip_prefix(prefix)
   precision = try Precision.all.first_where(known => digit_count(known) == digits.size)
   var bits: u64 = 0

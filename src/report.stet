@@ -216,6 +216,7 @@ spec fn shows_error(digits: [u8], stored: Float, typed: Typed) -> Bool {
 spec fn has_right_summary(reading: Reading, stored: Float, entry: Entry) -> Bool {
   match reading.label {
     "Typed" if entry is :lone(:pattern(pattern)) => patterns.is_written(reading.summary, pattern)
+      and reading.summary == reading.summary.lower_ascii()
     "Error" => entry is :lone(typed)
       and tells_side(reading.summary, stored, typed)
       and tells_if_same(reading.summary, stored, typed)
