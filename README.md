@@ -23,7 +23,13 @@ Type a number such as `0.1`, `-2.5e-7`, `inf` or `nan`, and press Enter. It may 
     │              0.10000000000000001942890293094023945741355419158935546875      │
     │ Gap up       1.387…e-17 = 2^-56                                              │
 
-A calculation is made of such numbers, `+`, `-`, `*`, `/` and parentheses. It may have 50 numbers, 2,000 characters and exponents from -400 to 400. You get the bits that a machine gets, the unrounded result, the error, and a stage for each number and operation. For `0.1+0.2`:
+You can also type a float's bits as the title shows them: `0x` and then 8 hexadecimal digits for a single, or 16 for a double. That's another way to write the value that they hold, so it doesn't change the precision, and it takes no `+` or `-` of its own. For `0x3dcccccd`:
+
+    │ Typed        0x3dcccccd                                                      │
+    │              0.100000001490116119384765625                                   │
+    │ Error        none: the stored value is exactly what was typed                │
+
+A calculation is made of such numbers and patterns, `+`, `-`, `*`, `/` and parentheses. It may have 50 numbers, 2,000 characters and exponents from -400 to 400. You get the bits that a machine gets, the unrounded result, the error, and a stage for each number and operation. For `0.1+0.2`:
 
     │ Typed        0.1+0.2                                                         │
     │ Unrounded    3e-1                                                            │
@@ -53,8 +59,9 @@ To select digits with the mouse, most terminals need Shift held down.
 These hold for every pattern and every text, in both precisions, whenever the calculation returns. They rest on the claims of Stet's `big` and standard libraries.
 
 What you type:
-- A decimal number is read as exactly what it says, however long it is, and so are `inf`, `infinity` and `nan`, with their signs. A typed NaN is quiet and has no payload. Anything else is read as a calculation, or else is refused and leaves the value alone. src/numerals.stet says what counts as a decimal number.
+- A decimal number is read as exactly what it says, however long it is, and so are `inf`, `infinity` and `nan`, with their signs. A typed `nan` is quiet and has no payload. `0x` and exactly 8 or 16 hexadecimal digits, in either case, are read as just those bits. Anything else is read as a calculation, or else is refused and leaves the value alone. src/numerals.stet says what counts as a decimal number.
 - The number lands on the nearest value, with its own sign, and a tie goes to the even one. As in IEEE 754, infinity counts as lying one gap beyond the largest finite number.
+- A typed pattern is stored bit for bit in its own precision, so typing the hexadecimal that's written for the title gives just those bits. In the other precision it lands on the nearest value, and an infinity or a NaN keeps its kind and its sign. Entering one never changes the precision.
 - After any flips, steps and switches of precision, the stored value is the nearest to the number that was last typed or edited, so nothing is rounded twice. An edited pattern comes back whole in its own precision, and in the other an infinity or a NaN keeps its kind and its sign. A NaN also keeps the top 23 bits of its fraction, if any of them is set.
 
 What you edit:
@@ -66,7 +73,7 @@ What you edit:
 
 What you read, where Typed and Error are those of a lone number:
 - The lines of exact decimals are always about the current value and what was last typed.
-- The number that's written in full on each line is exactly what its label says: the stored value, what was typed, the error, a neighbor or the gap to it. A line has no digits if there's no such finite number, or if the error is zero.
+- The number that's written in full on each line is exactly what its label says: the stored value, what was typed, the error, a neighbor or the gap to it. A line has no digits if there's no such finite number, or if the error is zero. For a pattern, Typed also gives its hexadecimal in lowercase.
 - An error that's written as one number is rightly called above or below what was typed, and a gap's power of two is right.
 - The Error line reads "none: the stored value is exactly what was typed" just when the two have the same value and the same sign, and "none: both are zero, but their signs differ" just when that's so.
 - The error is written as the two exact terms of a subtraction only if one is over 10^2000 times the size of the other.
@@ -74,9 +81,9 @@ What you read, where Typed and Error are those of a lone number:
 
 What a calculation gives, once it has been split into stages. Splitting it is only tested.
 - A number's stage lands just as the text that it shows would alone.
-- Each operation gives the bits that IEEE 754 does, from its operands' stored values and in the chosen precision. That includes overflow, subnormals, infinities and the signs of zeros. Its NaN is the one that `nan` gives, and a minus before a parenthesis flips just the sign bit. src/ieee.stet says what's asked.
+- Each operation gives the bits that IEEE 754 does, from its operands' stored values and in the chosen precision. That includes overflow, subnormals, infinities, signaling NaNs and the signs of zeros. Its NaN is the one that `nan` gives, and a minus before a parenthesis flips just the sign bit. src/ieee.stet says what's asked.
 - Each stage's line names its operands, has the true verdict, including its direction and whether it was a tie, and has its stored value underneath. The size of a rounding is worked out exactly, but its short form is only tested.
-- Unrounded and Error are written in full as exactly what they are, and the error is rightly called above, below or none. Unrounded reads "undefined" in place of digits just when an infinity or a NaN was typed or an unrounded divisor is zero, and then so does Error. A stored infinity or NaN has no digits for its error either.
+- Unrounded and Error are written in full as exactly what they are, and the error is rightly called above, below or none. Unrounded reads "undefined" in place of digits just when an infinity or a NaN was typed, as a word or a pattern, or an unrounded divisor is zero, and then so does Error. A stored infinity or NaN has no digits for its error either.
 - Unless you've edited it, the stored value is the last stage's, so `p` gives just what typing the calculation in the other precision gives. The rules on editing hold with that result as the typed number's bits, and no edit changes a stage.
 
 The proofs begin at the text that's submitted, or the action that a key stands for, and end at the text of those lines.
@@ -84,12 +91,13 @@ The proofs begin at the text that's submitted, or the action that a key stands f
 In the program's own code, no index can be out of range, no sum can overflow and no contract can fail.
 
 ## What's only tested
-- **How a calculation is split into stages, and which are refused:** precedence, signs, spaces, the limits and the messages. Tests write out random trees and read them back, and try each limit from both sides.
+- **How a calculation is split into stages, and which are refused:** precedence, signs, spaces, where a pattern ends, the limits and the messages. Tests write out random trees and read them back, and try each limit from both sides.
 - **That a fraction is in lowest terms,** and is used only where the decimal never ends. That reducing it leaves no remainder is checked on every call.
 - **The rest of the summaries above the digits:** the short forms such as 5.551…e-18, the names, and the other reasons why a line has no number. Tests compare each short form with the digits underneath it.
 - **The drawing.** Tests scroll through long numbers on screens of four sizes, from 45 columns up, and read back every digit. They also read the bits, the names, the formula and the cursor's caption off the bits panel. Another reads back every bit and digit of one number, on screens of random sizes from 20 columns by 4 rows up.
 - **The keys:** which action each stands for, how far the cursor moves, and how typing or pasting builds the text. The longest paste that's tested has 24 million digits.
+- **What's left of a typed NaN's payload** in the other precision.
 - **When a number is written with an exponent.**
 - **That nothing else panics.** Twelve assumptions are checked at run time, each by an explicit `panic`, and the libraries have checks of their own.
 
-test/compare.py also types some 340 numbers into the built program, including ties and near ties, and compares each number that's written in full with Python's. It does the same for some 200 calculations in both precisions, including the largest, and there it compares the short forms and the verdicts too.
+test/compare.py also types some 340 numbers into the built program, including ties and near ties, and compares each number that's written in full with Python's. It does the same for some 200 calculations in both precisions, including the largest, and there it compares the short forms and the verdicts too. Another 40 lone patterns and some 40 calculations with patterns go through the same checks.
