@@ -56,22 +56,30 @@ A calculation is made of such numbers and patterns, `+`, `-`, `*`, `/` and paren
 To select digits with the mouse, most terminals need Shift held down.
 
 ## What's proved
-These hold for every pattern and every text, in both precisions, whenever the calculation returns. They rest on the claims of Stet's `big` and standard libraries.
+These hold for every pattern and every text, in both precisions, whenever the program gives an answer. They rest on the claims of Stet's `big` and standard libraries.
+
+The proofs begin at the text that's on the number line when you press Enter, or at the action that a key stands for. They end at the text of the lines of exact decimals. So the keys and the drawing are only tested, and the number line may not hold all that you typed: a letter other than `i` or `n` never begins a number, so typing `log(2)` enters `(2)`.
+
+Names such as "negative infinity" are only tested, wherever they appear. That includes one that stands in place of digits, under a stage or under Typed.
 
 What you type:
-- A decimal number is read as exactly what it says, however long it is, and so are `inf`, `infinity` and `nan`, with their signs. A typed `nan` is quiet and has no payload. `0x` and exactly 8 or 16 hexadecimal digits, in either case, are read as just those bits. Anything else is read as a calculation, or else is refused and leaves the value alone. src/numerals.stet says what counts as a decimal number.
-- The number lands on the nearest value, with its own sign, and a tie goes to the even one. As in IEEE 754, infinity counts as lying one gap beyond the largest finite number.
+- A decimal number is read as exactly what it says, however long it is. src/numerals.stet says what counts as one.
+- `inf`, `infinity` and `nan` are read with their signs. A typed `nan` is quiet and has no payload.
+- `0x` and exactly 8 or 16 hexadecimal digits, in either case, are read as just those bits.
+- Any other text is read as a calculation, or else is refused and leaves the value alone.
+- A decimal number lands on the nearest value, with its own sign, and a tie goes to the even one. As in IEEE 754, infinity counts as lying one gap beyond the largest finite number.
 - A typed pattern is stored bit for bit in its own precision, so typing the hexadecimal that's written for the title gives just those bits. In the other precision it lands on the nearest value, and an infinity or a NaN keeps its kind and its sign. Entering one never changes the precision.
-- After any flips, steps and switches of precision, the stored value is the nearest to the number that was last typed or edited, so nothing is rounded twice. An edited pattern comes back whole in its own precision, and in the other an infinity or a NaN keeps its kind and its sign. A NaN also keeps the top 23 bits of its fraction, if any of them is set.
 
 What you edit:
 - A flip changes the bit under the cursor and no other, and the cursor is always on a bit.
 - A step goes to the neighbor, or does nothing if there's none. A step onto zero keeps its sign.
 - If a flip or a step ends on the very bits that the typed number lands on, switching precision gives just what typing that number there gives. Any other flip or step is an edit, which a switch or a step with nowhere to go never undoes.
+- Switching precision starts from the lone number that you typed, or from your latest edit, and lands on the value nearest to that. So a switch never rounds it twice.
+- An edited pattern comes back whole in its own precision. In the other, an infinity or a NaN keeps its kind and its sign, and a NaN keeps the top 23 bits of its fraction if any of them is set.
 - Switching precision twice never changes a bit.
 - A neighbor is on the right side, with no value in between. Only a NaN, or an infinity in its own direction, has none.
 
-What you read, where Typed and Error are those of a lone number:
+What you read. The rules on Typed and Error here are for a lone number, and not a calculation.
 - The lines of exact decimals are always about the current value and what was last typed.
 - The number that's written in full on each line is exactly what its label says: the stored value, what was typed, the error, a neighbor or the gap to it. A line has no digits if there's no such finite number, or if the error is zero. For a pattern, Typed also gives its hexadecimal in lowercase.
 - An error that's written as one number is rightly called above or below what was typed, and a gap's power of two is right.
@@ -79,21 +87,19 @@ What you read, where Typed and Error are those of a lone number:
 - The error is written as the two exact terms of a subtraction only if one is over 10^2000 times the size of the other.
 - Each pattern is classed as zero, subnormal, normal, infinity, quiet NaN or signaling NaN just as IEEE 754 classes it.
 
-What a calculation gives, once it has been split into stages. Splitting it is only tested.
+What a calculation gives, once it has been split into stages. Splitting it is only tested, and that includes the order of its operations.
 - A number's stage lands just as the text that it shows would alone.
 - Each operation gives the bits that IEEE 754 does, from its operands' stored values and in the chosen precision. That includes overflow, subnormals, infinities, signaling NaNs and the signs of zeros. Its NaN is the one that `nan` gives, and a minus before a parenthesis flips just the sign bit. src/ieee.stet says what's asked.
 - Each stage's line names its operands, has the true verdict, including its direction and whether it was a tie, and has its stored value underneath. The size of a rounding is worked out exactly, but its short form is only tested.
 - Unrounded and Error are written in full as exactly what they are, and the error is rightly called above, below or none. Unrounded reads "undefined" in place of digits just when an infinity or a NaN was typed, as a word or a pattern, or an unrounded divisor is zero, and then so does Error. A stored infinity or NaN has no digits for its error either.
 - Unless you've edited it, the stored value is the last stage's, so `p` gives just what typing the calculation in the other precision gives. The rules on editing hold with that result as the typed number's bits, and no edit changes a stage.
 
-The proofs begin at the text that's submitted, or the action that a key stands for, and end at the text of those lines.
-
 In the program's own code, no index can be out of range, no sum can overflow and no contract can fail.
 
 ## What's only tested
 - **How a calculation is split into stages, and which are refused:** precedence, signs, spaces, where a pattern ends, the limits and the messages. Tests write out random trees and read them back, and try each limit from both sides.
 - **That a fraction is in lowest terms,** and is used only where the decimal never ends. That reducing it leaves no remainder is checked on every call.
-- **The rest of the summaries above the digits:** the short forms such as 5.551…e-18, the names, and the other reasons why a line has no number. Tests compare each short form with the digits underneath it.
+- **The rest of the wording:** the short forms such as 5.551…e-18, the names, and the other reasons why a line has no number. Tests compare each short form with the digits underneath it.
 - **The drawing.** Tests scroll through long numbers on screens of four sizes, from 45 columns up, and read back every digit. They also read the bits, the names, the formula and the cursor's caption off the bits panel. Another reads back every bit and digit of one number, on screens of random sizes from 20 columns by 4 rows up.
 - **The keys:** which action each stands for, how far the cursor moves, and how typing or pasting builds the text. The longest paste that's tested has 24 million digits.
 - **What's left of a typed NaN's payload** in the other precision.
