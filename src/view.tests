@@ -654,3 +654,22 @@ test "the hint and the refusal each show a pattern, and fit in a row of 80 colum
   expect screen_after("0x\r").lines()[1].trim()
     == "That isn't a number. Try 0.1, -2.5e-7, 0x3f800000, inf, nan or 0.1+0.2."
 }
+
+// Presses these keys and Enter. The number line should keep `words`, with gaps between them.
+fn expect_refused(keys: Str, words: Str) {
+  lines = screen_after("{keys}\r").lines().map(line => line.words().list().join(" "))
+  expect lines[0] == "Number: {words}"
+  expect lines[1].starts_with("That isn't a number")
+  expect lines[2].contains("double precision, 0x3fb999999999999a")
+}
+
+test "a text that begins with a letter is refused whole" {
+  text = each("c0000000", "bf800000", "log(2)", "abs(-2)", "e-5", "exp(1)", "sqrt(2)", "Q5")
+  expect_refused(text, text)
+}
+
+test "a pattern that lacks its 0x can be corrected, Inf is a number, and p is a shortcut" {
+  expect Screen.after("c0000000\r{home}0x\r").bits() == 0xc000_0000_0000_0000
+  expect Screen.after("Inf\r").bits() == 0x7ff0_0000_0000_0000
+  expect Screen.after("p0.5\r").bits() == 0x3f00_0000
+}
