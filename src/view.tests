@@ -285,13 +285,25 @@ test "a paste with an operator in it is worked out" {
   expect Screen.after("\x1b[200~1{operator}500\x1b[201~\r").line("Unrounded").digits == expected
 }
 
-test "typing a text does just what pasting it does" (drawn: Char, ascii: u8) {
-  // Space and the ASCII letters are kept for shortcuts, and control characters are other keys.
-  first = each(drawn, Char(ascii % 128))
-  if first is '\x00'..=' ' | '\x7f'..='\u{9f}' | 'a'..='z' | 'A'..='Z' { return }
+// The bytes that a terminal sends for a paste, if it marks its pastes.
+fn paste(text: Str) -> Text { "\x1b[200~{text}\x1b[201~" }
 
-  text = "{first}15"
-  expect screen_after("{text}\r") == screen_after("\x1b[200~{text}\x1b[201~\r")
+fn expect_typing_matches_pasting(text: Str) {
+  if text.get(0) is none or text[0] is ' ' | 'p' | 'j' | 'k' | 'q' { return }
+  expect screen_after("{text}\r") == screen_after("{paste(text)}\r")
+}
+
+test "typing a text does just what pasting it does, whatever its first key" {
+  expect_typing_matches_pasting("{Char(u8(each(32..127)))}15")
+}
+
+test "typing a text does just what pasting it does" (drawn: Char, ascii: List<u8>) {
+  // Control characters are other keys.
+  characters = ([drawn] + ascii.first_items(12).map(byte => Char(byte % 128))).filter(
+    c => c is not '\x00'..='\x1f' | '\x7f'..='\u{9f}'
+  )
+  text = each(characters, characters.reversed()).map(c => "{c}").join("")
+  expect_typing_matches_pasting("{text}15")
 }
 
 test "a mistake is refused, and can be corrected" {
