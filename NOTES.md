@@ -18,6 +18,7 @@ None.
 12. Unless I've edited a calculation's result, `p` gives just what typing the calculation in the other precision gives.
 13. Typing the title's hexadecimal, in that same precision, gives just the bits that it showed.
 14. Every text that was accepted before patterns could be typed gives the same answer as it did then.
+15. Typing a printable text gives the same value or refusal as pasting it, unless it begins with Space, `p`, `j`, `k` or `q`.
 
 ## Other rules
 - The screen opens on 0.1 in double precision, as if it had been typed.
@@ -28,7 +29,6 @@ None.
 - Switching precision never undoes an edit, even if it lands on the typed number's bits. Nor does a step that has nowhere to go.
 - A converted NaN keeps its sign and the top of its fraction, and stays quiet or signaling. If none of its set bits survive, its lowest bit is set, so that it's still a NaN.
 - A typed `nan` is the quiet NaN with no payload. Words and the `e` may be in either case. Digit separators are refused.
-- Any character but Space or an ASCII letter begins a number, as `i` and `n` do. So `,5`, or `−1` with a typographic minus, is refused whole. A letter that isn't a shortcut does nothing.
 - The two zeros aren't each other's neighbors: both lie between the smallest subnormals. A step onto zero, or a number that rounds to it, keeps its sign.
 - As with IEEE 754's nextUp and nextDown, infinity and the largest finite number are neighbors, with an infinite gap.
 - As in IEEE 754, a number lands on infinity from half a gap beyond the largest finite number.

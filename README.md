@@ -45,7 +45,7 @@ A calculation is made of such numbers and patterns, `+`, `-`, `*`, `/` and paren
 
 | Key | What it does |
 |-|-|
-| A digit, `.`, `+`, `-`, `(`, `i`, `n` or a paste | Begins a number or a calculation. Enter stores it, and Esc drops it |
+| A paste, or any character that isn't listed below | Begins a number or a calculation. Enter stores it, and Esc drops it |
 | Left, Right, Home, End | Moves the cursor |
 | Space | Flips the bit under the cursor |
 | Up, Down | Steps to the next value up or down |
@@ -53,12 +53,14 @@ A calculation is made of such numbers and patterns, `+`, `-`, `*`, `/` and paren
 | `j`, `k`, Page Down, Page Up, the wheel | Scrolls the decimals |
 | `q` | Quits |
 
+Space and the lowercase `p`, `j`, `k` and `q` are shortcuts, so they can't begin a typed text. Every other character does, including any other letter in either case. So `log(2)`, `,5` and `c0000000` are refused whole, and stay on the number line to be corrected.
+
 To select digits with the mouse, most terminals need Shift held down.
 
 ## What's proved
 These hold for every pattern and every text, in both precisions, whenever the program gives an answer. They rest on the claims of Stet's `big` and standard libraries.
 
-The proofs begin at the text that's on the number line when you press Enter, or at the action that a key stands for. They end at the text of the lines of exact decimals. So the keys and the drawing are only tested, and the number line may not hold all that you typed: a letter other than `i` or `n` never begins a number, so typing `log(2)` enters `(2)`.
+The proofs begin at the text that's on the number line when you press Enter, or at the action that a key stands for. They end at the text of the lines of exact decimals. So the keys and the drawing are only tested, including that the number line holds all that you typed.
 
 Names such as "negative infinity" are only tested, wherever they appear. That includes one that stands in place of digits, under a stage or under Typed.
 

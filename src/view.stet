@@ -101,9 +101,11 @@ fn handle_keys(edit app: App) {
   if ui.is_pressed(:char('k')) { readings_panel.scroll_by(-1) }
   if ui.is_pressed(:char('q')) { ui.quit() }
 
+  // Any other character is left for the parser to judge, since ignoring the first key of ",5" or
+  // "e-5" would store another number.
   ui.on_event(event => {
     text = match event {
-      :key(:char(first), :plain) if begins_draft(first) => "{first}"
+      :key(:char(first), :plain) => "{first}"
       :paste(pasted) => "{pasted.trim()}"
       else => return false
     }
@@ -111,14 +113,6 @@ fn handle_keys(edit app: App) {
     app.draft = Draft { text }
     true
   })
-}
-
-// Letters are kept for shortcuts, except the first of "inf" and "nan". Any other character is left
-// for the parser to judge, since ignoring the first key of ",5" would store 5.
-table begins_draft(key: Char) -> Bool {
-  'i' or 'I' or 'n' or 'N' => true
-  'a'..='z' or 'A'..='Z'   => false
-  else                     => true
 }
 
 // `ui.key_help` gives each key an entry of its own, which wouldn't fit in 80 columns.

@@ -260,7 +260,9 @@ test "every character that can begin a number does" {
   expect screen_after("{first}").contains("Number: {first}")
 }
 
-test "a stray letter does nothing" { expect screen_after(each("h", "Q")) == screen_after("") }
+test "a shortcut doesn't begin a number" {
+  expect Screen.after(each(" ", "p", "j", "k", "q")).app.draft is none
+}
 
 test "a typographic minus or a decimal comma is refused, and not dropped" {
   screen = screen_after(each("−1.5\r", ",5\r"))
