@@ -687,3 +687,16 @@ test "a pattern that lacks its 0x can be corrected, Inf is a number, and p is a 
   expect Screen.after("Inf\r").bits() == 0x7ff0_0000_0000_0000
   expect Screen.after("p0.5\r").bits() == 0x3f00_0000
 }
+
+test "two pasted lines are refused on a number line that's already open" {
+  line_break = each("\n", "\r", "\r\n")
+  expect_refused("1{backspace}{paste("0.5{line_break}-0.25")}", "0.5 -0.25")
+  expect_refused("0.5{paste("{line_break}-0.25")}", "0.5 -0.25")
+}
+
+test "line breaks at the very end of a paste are dropped" {
+  line_breaks = each("\n", "\r", "\r\n", "\n\r\n")
+  keys = each("2*{paste("0.5{line_breaks}")}", paste("2*0.5{line_breaks}"))
+  screen = Screen.after("{keys}+1\r")
+  expect screen.bits() == 0x4000_0000_0000_0000 and screen.line("Typed").digits == "2*0.5+1"
+}
