@@ -700,3 +700,34 @@ test "line breaks at the very end of a paste are dropped" {
   screen = Screen.after("{keys}+1\r")
   expect screen.bits() == 0x4000_0000_0000_0000 and screen.line("Typed").digits == "2*0.5+1"
 }
+
+// Spaces could stand at some places in this, and not at others.
+const whole_text = "-(0.5+12)*3e1"
+
+type Place = Int where 0 <= it <= whole_text.size
+
+// The keys should have left `whole_text` on the number line, with a tab or a line break at `gap`.
+fn expect_refused_if_split(keys: Str, gap: Place?) {
+  if gap is some(at) and 0 < at < whole_text.size {
+    expect_refused(keys, "{whole_text[..at]} {whole_text[at..]}")
+  } else {
+    expect screen_after("{keys}\r") == screen_after("{whole_text}\r")
+  }
+}
+
+test "a pasted tab or line break is refused just when it has text on both sides" (
+  places: [Place; 3],
+) {
+  [from, at, to] = places.sorted() else panic("there are three")
+  gap = each("\t", "\n", "\r", "\r\n")
+  (before, after) = (whole_text[..from], whole_text[to..])
+  pasted = paste("{whole_text[from..at]}{gap}{whole_text[at..to]}")
+  keys = each(
+    "{before}{pasted}{after}",
+    "{before}{after}{left.repeat(after.size)}{pasted}",
+    "{pasted}{after}{home}{before}",
+  )
+
+  is_dropped = at == to and gap != "\t"
+  expect_refused_if_split(keys, if is_dropped { none } else { at })
+}
