@@ -29,6 +29,7 @@ None.
 - Switching precision never undoes an edit, even if it lands on the typed number's bits. Nor does a step that has nowhere to go.
 - A converted NaN keeps its sign and the top of its fraction, and stays quiet or signaling. If none of its set bits survive, its lowest bit is set, so that it's still a NaN.
 - A typed `nan` is the quiet NaN with no payload. Words and the `e` may be in either case. Digit separators are refused.
+- A line break is a line feed, a carriage return or both, and stands on the number line as a tab. A paste that opens the line loses the spaces at its ends, but not its tabs or the line breaks at its start.
 - The two zeros aren't each other's neighbors: both lie between the smallest subnormals. A step onto zero, or a number that rounds to it, keeps its sign.
 - As with IEEE 754's nextUp and nextDown, infinity and the largest finite number are neighbors, with an infinite gap.
 - As in IEEE 754, a number lands on infinity from half a gap beyond the largest finite number.

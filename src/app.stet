@@ -1,4 +1,5 @@
 // The state of the screen.
+import extra/tui { Editor }
 import ./calculation { Limit }
 import ./entries { Entry }
 import ./float { Float }
@@ -19,7 +20,7 @@ pub type App {
   // The readings are never out of date.
   claim @readings == report.readings(@inspector.stored, @inspector.typed)
 
-pub data Draft { text: Text, refusal: Refusal? = none }
+pub data Draft { editor: Editor, refusal: Refusal? = none }
 
 // A text that breaks no limit was refused for being malformed.
 pub data Refusal { broken_limits: List<Limit> }
@@ -62,18 +63,21 @@ pub fn App.apply(edit self, action: Action) {
 // A draft that's refused stays open, to be corrected.
 pub fn App.submit_draft(edit self) {
   claim if old @draft is some(submitted) {
-    match entries.parse(submitted.text) {
+    match entries.parse(submitted.editor.text()) {
       some(wanted) =>
         @draft is none and @inspector.typed == wanted and wanted.lands_on(@inspector.stored)
-      none => @draft is some(kept) and kept.text == submitted.text and @inspector == old @inspector
+      none => @draft is some(kept)
+        and kept.editor.text() == submitted.editor.text()
+        and @inspector == old @inspector
     }
   }
 
   claim @inspector.stored.precision == old @inspector.stored.precision
 
   edit draft = @draft else panic("nothing is being typed")
-  entry = entries.parse(draft.text) else {
-    draft.refusal = Refusal { broken_limits: calculation.broken_limits(draft.text) }
+  text = draft.editor.text()
+  entry = entries.parse(text) else {
+    draft.refusal = Refusal { broken_limits: calculation.broken_limits(text) }
     return
   }
 

@@ -1,8 +1,9 @@
 // What the screen shows, and what each key does.
 import extra/term_ui as ui
-import extra/tui { Run, Style }
+import extra/tui { Editor, Run, Style }
 import ./app { App, Draft, Refusal }
 import ./bits_panel
+import ./number_input
 import ./readings_panel
 
 const hint = " Type a number or calculation: 0.1+0.2, -2.5e-7, 0x3f800000, inf or nan."
@@ -58,10 +59,10 @@ fn number_line(edit app: App) {
   var is_submitted = false
   ui.row(gap: 1, padding: (1, 0), () => {
     ui.label("Number:", style: Style { bold: true })
-    is_submitted = ui.text_input("number", edit draft.text)
+    is_submitted = number_input.show(edit draft.editor)
   })
 
-  if ui.has_changed("draft", draft.text) { draft.refusal = none }
+  if ui.has_changed("draft", draft.editor.text()) { draft.refusal = none }
   if draft.refusal is some(refusal) {
     ui.text(refusal_message(refusal), style: Style { color: :red })
   }
@@ -106,11 +107,11 @@ fn handle_keys(edit app: App) {
   ui.on_event(event => {
     text = match event {
       :key(:char(first), :plain) => "{first}"
-      :paste(pasted) => "{pasted.trim()}"
+      :paste(pasted) => "{number_input.on_one_row(pasted).trim_chars(" ")}"
       else => return false
     }
 
-    app.draft = Draft { text }
+    app.draft = Draft { editor: Editor.with_text(text, history: []) }
     true
   })
 }

@@ -731,3 +731,8 @@ test "a pasted tab or line break is refused just when it has text on both sides"
   is_dropped = at == to and gap != "\t"
   expect_refused_if_split(keys, if is_dropped { none } else { at })
 }
+
+test "a paste that opens the number line loses the spaces at its ends, but keeps a tab" {
+  expect screen_after("{paste(" 1 \n")}e3") == screen_after("1e3")
+  expect_refused("{paste("1\t")}500", "1 500")
+}

@@ -1,0 +1,62 @@
+// What the user can tell about a field, once it has been sent some events.
+data Outcome { text: Text, row: Text, cursor: (Int, Int)?, submits: Int, passed_on: List<Event> }
+
+fn outcome_of(events: [Event], is_stock: Bool) -> Outcome {
+  var text = "0.1+0.25 * (7-1e3)", editor = Editor.with_text(text, history: [])
+  var session = ui.Session.new((12, 1)), submits = 0, passed_on = List<Event>()
+  for event in events { session.send_event(event) }
+  frame = session.render((edit provider) => with ui.View = edit provider {
+    is_submitted = if is_stock { ui.text_input("number", edit text) } else { show(edit editor) }
+    if is_submitted { submits += 1 }
+    ui.on_event(event => {
+      passed_on.push(event)
+      true
+    })
+  })
+
+  if not is_stock { text = editor.text() }
+  Outcome { text, row: frame.text(), cursor: frame.cursor, submits, passed_on }
+}
+
+fn expect_like_stock_input(events: [Event]) {
+  expect outcome_of(events, is_stock: false) == outcome_of(events, is_stock: true)
+}
+
+fn all_keystrokes() -> List<Event> {
+  var keys: List<tui.Key> = [
+    :enter,
+    :tab,
+    :backspace,
+    :escape,
+    :up,
+    :down,
+    :left,
+    :right,
+    :home,
+    :end,
+    :page_up,
+    :page_down,
+    :insert,
+    :delete,
+  ]
+  for c in "abcdefghijklmnopqrstuvwxyzZ5+_/ 漢\u{301}".chars { keys.push(:char(c)) }
+  modifiers: List<tui.Mods> = [:plain, :shift, :alt, :ctrl, :ctrl_shift, :ctrl_alt]
+  keys.flat_map(key => modifiers.map(mods => Event.key(key, mods)))
+}
+
+const keystrokes = all_keystrokes()
+
+test "each key does what it does in term_ui's own input" {
+  expect_like_stock_input([:key(:left, :ctrl), each(keystrokes)])
+}
+
+test "any run of keys does what it does in term_ui's own input" (choices: List<u16>) {
+  expect_like_stock_input(
+    choices.first_items(60).map(choice => keystrokes[choice % keystrokes.size])
+  )
+}
+
+test "a long text is drawn around the cursor" {
+  counting = List.filled_by(500, at => "{at}").join("")
+  expect_like_stock_input([:paste(counting), :key(each(:home, :left, :end), :plain)])
+}
