@@ -736,3 +736,16 @@ test "a paste that opens the number line loses the spaces at its ends, but keeps
   expect screen_after("{paste(" 1 \n")}e3") == screen_after("1e3")
   expect_refused("{paste("1\t")}500", "1 500")
 }
+
+test "two cells are refused if the Tab or the line feed between them arrives as a key" {
+  expect_refused(each("1\t500", "1\n500"), "1 500")
+  expect_refused("0.5\t-0.25", "0.5 -0.25")
+}
+
+test "a Tab or a line feed does no harm at either end of a number" {
+  expect Screen.after(each("\t0.5\t\r", "0.5\n\r")).bits() == 0x3fe0_0000_0000_0000
+}
+
+test "a Tab or a line feed does nothing while the number line is closed" {
+  expect screen_after("5e-324\r{each("\t", "\n")}") == screen_after("5e-324\r")
+}
