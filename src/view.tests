@@ -749,3 +749,14 @@ test "a Tab or a line feed does no harm at either end of a number" {
 test "a Tab or a line feed does nothing while the number line is closed" {
   expect screen_after("5e-324\r{each("\t", "\n")}") == screen_after("5e-324\r")
 }
+
+test "a typed Tab or line feed is refused just when it has text on both sides" {
+  at = each(0..=whole_text.size)
+  (before, gap, after) = (whole_text[..at], each("\t", "\n", "\n\t"), whole_text[at..])
+  keys = each(
+    "{before}{gap}{after}",
+    "{whole_text}{left.repeat(after.size)}{gap}",
+    "{paste(before)}{gap}{paste(after)}",
+  )
+  expect_refused_if_split(keys, at)
+}
