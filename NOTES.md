@@ -19,6 +19,7 @@ None.
 13. Typing the title's hexadecimal, in that same precision, gives just the bits that it showed.
 14. Every text that was accepted before patterns could be typed gives the same answer as it did then.
 15. Typing a printable text gives the same value or refusal as pasting it, unless it begins with Space, `p`, `j`, `k` or `q`.
+16. Two pieces of one typed or pasted text, with a tab or a line break between them, are never stored as one number or calculation. A carriage return that arrives as a key is Enter, and not a line break.
 
 ## Other rules
 - The screen opens on 0.1 in double precision, as if it had been typed.

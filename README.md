@@ -55,7 +55,7 @@ A calculation is made of such numbers and patterns, `+`, `-`, `*`, `/` and paren
 
 Space and the lowercase `p`, `j`, `k` and `q` are shortcuts, so they can't begin a typed text. Every other character does, including any other letter in either case. So `log(2)`, `,5` and `c0000000` are refused whole, and stay on the number line to be corrected.
 
-A pasted tab or line break gets the entry refused if it has text on both sides of it on the number line, and does no harm at either end. Line breaks at a paste's very end are dropped.
+A pasted tab or line break gets the entry refused if it has text on both sides of it on the number line, and does no harm at either end. Line breaks at a paste's very end are dropped. While the line is open, a Tab or a line feed that arrives as a key counts as a pasted tab, since some terminals don't mark their pastes. While it's closed, they do nothing. A carriage return that arrives as a key is Enter.
 
 To select digits with the mouse, most terminals need Shift held down.
 

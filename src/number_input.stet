@@ -18,8 +18,10 @@ pub fn show(edit editor: Editor) -> Bool {
 fn handle_event(edit editor: Editor, event: Event) -> Bool {
   match event {
     :paste(pasted) => editor.handle_event(:paste(on_one_row(pasted)))
+    // A line feed arrives as Ctrl-J.
+    :key(:tab, :plain) | :key(:char('j'), :ctrl) => editor.handle_event(:paste("\t"))
     // The editor would start a new row at these, or move to another.
-    :key(:enter | :up | :down, _) | :key(:char('j' | 'n' | 'p'), :ctrl) => false
+    :key(:enter | :up | :down, _) | :key(:char('n' | 'p'), :ctrl) => false
     else => editor.handle_event(event)
   }
 }

@@ -18,8 +18,14 @@ fn outcome_of(events: [Event], is_stock: Bool) -> Outcome {
   Outcome { text, row: frame.text(), cursor: frame.cursor, submits, passed_on }
 }
 
+// A Tab or a line feed should do what a pasted tab does there.
 fn expect_like_stock_input(events: [Event]) {
-  expect outcome_of(events, is_stock: false) == outcome_of(events, is_stock: true)
+  with_pasted_tabs = events.map(event => match event {
+    :key(:tab, :plain) | :key(:char('j'), :ctrl) => Event.paste("\t")
+    else => event
+  })
+
+  expect outcome_of(events, is_stock: false) == outcome_of(with_pasted_tabs, is_stock: true)
 }
 
 fn all_keystrokes() -> List<Event> {
