@@ -2,6 +2,7 @@
 import sockets { FakeSignals }
 import system { FakeEnv, FakeLog, FakeStdin, FakeStdout }
 import unix { FakeTerminal }
+import extra/tui
 
 with Env = FakeEnv.new(),
   Log = FakeLog.new(),
@@ -35,4 +36,42 @@ test "the terminal is put back after SIGTERM" {
 test "it says so if there's no terminal" {
   Terminal.attached = false
   expect main() == 1 and Log.lines.any(line => line.contains("can't use the terminal"))
+}
+
+const escape = "\x1b"
+
+fn alt(key: Str) -> Text { escape + key }
+
+// Sends each burst of keys a second after the one before, and then Ctrl-C, which has to be what
+// ends the program. Returns what was last on the screen.
+fn screen_after(bursts: [Text]) -> Text {
+  for at, keys in bursts { Stdin.after(1s * (at + 1), keys) }
+  Stdin.after(1s * (bursts.size + 1), "\x03")
+  expect main() == 130
+
+  (drawn, _) = Stdout.out.cut_bytes("\x1b[?1049l")  // That leaves the program's screen.
+  var screen = tui.Pane.new(80, 24, 0)
+  _ = screen.push(drawn)
+  screen.frame(0).text()
+}
+
+test "Alt-B goes back a word" {
+  run_as_written()
+  screen = screen_after(["0.1+0.2*7", alt("b"), "3\r"])
+  expect screen.contains("0x401e000000000000") and screen.contains("Typed        0.1+0.2*37")
+}
+
+test "Alt-F goes forward a word" {
+  run_as_written()
+  expect screen_after(["1+7", alt("b"), alt("f"), "3\r"]).contains("0x4052800000000000")
+}
+
+test "Alt-Q neither drops the number line nor quits" {
+  run_as_written()
+  expect screen_after(["1+7", alt("q"), "\r"]).contains("0x4020000000000000")
+}
+
+test "Esc alone drops the number line" {
+  run_as_written()
+  expect screen_after(["1+7", escape, "3\r"]).contains("0x4008000000000000")
 }
