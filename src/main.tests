@@ -75,3 +75,26 @@ test "Esc alone drops the number line" {
   run_as_written()
   expect screen_after(["1+7", escape, "3\r"]).contains("0x4008000000000000")
 }
+
+const letters = "abcdefghijklmnopqrstuvwxyzABCDEFGHIJKLMNOPQRSTUVWXYZé"
+
+test "Alt with a letter keeps what's on the number line" {
+  run_as_written()
+  letter = each(letters.char_list())
+  expect screen_after(["1+7", alt("{letter}")]).lines()[0] == " Number: 1+7"
+}
+
+test "Alt with a letter does nothing while the number line is closed" {
+  run_as_written()
+  letter = each(letters.char_list())
+  screen = screen_after(["5e-324\r", alt("{letter}")])
+  expect screen.starts_with(" Type a number") and screen.contains("Exact value")
+  expect screen.contains("double precision, 0x0000000000000001")
+}
+
+test "Alt with Backspace or another key never closes the number line" {
+  run_as_written()
+  key = each("\x7f", "\x08", "3", " ", "\t", "\r")
+  expect screen_after(["1+7", alt(key)]).lines()[0]
+    == if key == "\x7f" { " Number: 1+" } else { " Number: 1+7" }
+}
