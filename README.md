@@ -57,6 +57,8 @@ Space and the lowercase `p`, `j`, `k` and `q` are shortcuts, so they can't begin
 
 A pasted tab or line break gets the entry refused if it has text on both sides of it on the number line, and does no harm at either end. Line breaks at a paste's very end are dropped. While the line is open, a Tab or a line feed that arrives as a key counts as a pasted tab, since some terminals don't mark their pastes. While it's closed, they do nothing. A carriage return that arrives as a key is Enter.
 
+On the number line, Ctrl-Left and Ctrl-Right move by a word, as do Alt-B and Alt-F. Alt-Backspace and Alt-D delete one. Alt with a letter or Backspace never closes the line, and does nothing while it's closed. A key that follows Esc at once can't be told from Alt with that key, so it's taken as Alt.
+
 To select digits with the mouse, most terminals need Shift held down.
 
 ## What's proved

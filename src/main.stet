@@ -17,9 +17,9 @@ const time_to_stop = 5s
 
 // Takes over the terminal, runs the view until it ends, and then puts the terminal back.
 fn run_on_screen(edit app: App) -> ui.Ending {
-  // No key uses Alt, so a key that comes right after Esc still counts. A paste comes whole, so that
-  // its first piece isn't redrawn over and over while the rest arrives.
-  options = ui.Options { uses_alt: false, max_paste_bytes: Size.largest() }
+  // A paste comes whole, so that its first piece isn't redrawn over and over while the rest
+  // arrives.
+  options = ui.Options { max_paste_bytes: Size.largest() }
   (ending, received) = terminal.full_screen(time_to_stop, screen => with ScreenIo = screen.io() {
     ui.run(edit app, options, (edit draft, edit provider) => with ui.View = edit provider {
       view.show(edit draft)

@@ -20,6 +20,8 @@ fn handle_event(edit editor: Editor, event: Event) -> Bool {
     :paste(pasted) => editor.handle_event(:paste(on_one_row(pasted)))
     // A line feed arrives as Ctrl-J.
     :key(:tab, :plain) | :key(:char('j'), :ctrl) => editor.handle_event(:paste("\t"))
+    // Caps Lock may be on, as for a pattern's digits.
+    :key(:char(letter), :alt) => editor.handle_event(:key(:char(letter.lower_ascii()), :alt))
     // The editor would start a new row at these, or move to another.
     :key(:enter | :up | :down, _) | :key(:char('n' | 'p'), :ctrl) => false
     else => editor.handle_event(event)

@@ -66,3 +66,13 @@ test "a long text is drawn around the cursor" {
   counting = List.filled_by(500, at => "{at}").join("")
   expect_like_stock_input([:paste(counting), :key(each(:home, :left, :end), :plain)])
 }
+
+test "Alt-B and Alt-F move as Ctrl-Left and Ctrl-Right do, in either case" {
+  letter = each('b', 'B', 'f', 'F')
+  is_back = letter is 'b' | 'B'
+  start = Event.key(if is_back { :end } else { :home }, :plain)
+  with_ctrl = Event.key(if is_back { :left } else { :right }, :ctrl)
+  count = each(1..9)
+  expect outcome_of([start] + List.filled(count, Event.key(:char(letter), :alt)), is_stock: false)
+    == outcome_of([start] + List.filled(count, with_ctrl), is_stock: false)
+}

@@ -22,7 +22,7 @@ fn Screen.new(size: (Int, Int)) -> Screen {
 
 // Returns what's drawn after these keys are typed.
 fn Screen.press(edit self, keys: Str) -> tui.Frame {
-  @session.send_keys(keys, uses_alt: false)
+  @session.send_keys(keys)
   @session.render((edit provider) => with ui.View = edit provider { show(edit @app) })
 }
 
@@ -362,9 +362,7 @@ test "any keys can be pressed on a screen of any size" (
     "é",
   ]
   var app = App.new(), session = ui.Session.new(size)
-  for choice in choices.first_items(30) {
-    session.send_keys(keys[choice % keys.size], uses_alt: false)
-  }
+  for choice in choices.first_items(30) { session.send_keys(keys[choice % keys.size]) }
 
   _ = session.render((edit provider) => with ui.View = edit provider { show(edit app) })
   expect app.readings == report.readings(app.inspector.stored, app.inspector.typed)
