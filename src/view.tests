@@ -758,3 +758,26 @@ test "a typed Tab or line feed is refused just when it has text on both sides" {
   )
   expect_refused_if_split(keys, at)
 }
+
+test "a mistyped lone number isn't blamed on a calculation's limit" {
+  text = each(
+    "−1e-500",
+    "1,5e-500",
+    "1_000e500",
+    "1.5e-500;",
+    "--1e401",
+    "3.14159{" 14159".repeat(59)}",
+    "0.{"3".repeat(2_100)},",
+  )
+  var screen = Screen.after("{paste(text)}\r")
+  expect screen.press("").text().lines()[1].starts_with(" That isn't a number")
+  expect screen.app.draft.map(draft => draft.editor.text()) == text
+  expect screen.app.inspector == App.new().inspector
+}
+
+test "a mistyped calculation is still told its limit, and a lone number has none" {
+  text = each("1e401*1", "1e401+", "(1e401", "1e401*1,5", "0x3f80000e-1e401")
+  expect screen_after("{text}\r").lines()[1]
+    == " A calculation may have only exponents from -400 to 400."
+  expect Screen.after("1.5e-500\r").line("Exact value").summary == "positive zero"
+}
