@@ -168,3 +168,37 @@ test "a mistyped pattern has no exponent to break the limit" {
   text = each("0x3e80000+1", "1*-0x3e800000", "0x1e+401", "-0x3e800000")
   expect broken_limits(text).is_empty() and parse(text) is none
 }
+
+// Each of these would break a limit, if it were in a calculation.
+const large_numbers: List<(Text, Limit)> = [
+  ("1e401", :exponent),
+  ("-+1.5E-500", :exponent),
+  ("3.14159{" 14159".repeat(59)}", :numbers),
+  ("-0.{"3".repeat(2_100)}e+1", :characters),
+]
+
+test "a stray character anywhere in a lone number breaks no limit" (
+  drawn: Char,
+  ascii: u8,
+  place: u16,
+) {
+  stray = each(drawn, Char(ascii % 128))
+  (number, _) = each(large_numbers)
+  at = place % (number.size + 1)
+
+  // A sign that's parted from the start or from its e is an operator too.
+  if stray is '(' | ')' | '*' | '/' | '+' | '-' or number.get(at) is some('+' | '-') { return }
+  expect broken_limits("{number[..at]}{stray}{number[at..]}").is_empty()
+}
+
+test "an operator or a parenthesis brings in the limits, whatever else is mistyped" (stray: Char) {
+  (number, limit) = each(large_numbers)
+  mark = each("(", ")", "*", "/", "1+", "1 -", "1e -", "1e+-", "0x3f80000e-", "0X3F80000E+")
+  text = each("{stray} {mark}{number}", "{number} {stray} {mark}")
+  expect broken_limits(text) == [limit]
+}
+
+test "leading signs, and a sign straight after an e that isn't a pattern's, aren't operators" {
+  text = each(" +-+1e401 ", "1e401,e-5", "1e+2E-3 1e401", "0x1,1e-500", "10x1e-5 1e401")
+  expect broken_limits(text).is_empty() and parse(text) is none
+}
