@@ -20,6 +20,7 @@ None.
 14. Every text that was accepted before patterns could be typed gives the same answer as it did then.
 15. Typing a printable text gives the same value or refusal as pasting it, unless it begins with Space, `p`, `j`, `k` or `q`.
 16. Two pieces of one typed or pasted text, with a tab or a line break between them, are never stored as one number or calculation. A carriage return that arrives as a key is Enter, and not a line break.
+17. A mistyped lone number is never said to break a limit.
 
 ## Other rules
 - The screen opens on 0.1 in double precision, as if it had been typed.
@@ -53,7 +54,7 @@ None.
 - A calculation is made of numbers, `+`, `-`, `*`, `/` and parentheses. `*` and `/` bind tighter, and otherwise it goes left to right. One number in parentheses is a calculation too.
 - Spaces may stand between those, but a tab or a line break may not. A number's own sign touches the number, and a minus before a parenthesis touches the parenthesis. So `- 1`, `- (1)`, `+(1)` and `--(1)` are refused.
 - It may have 50 numbers, 2,000 characters once it's trimmed, and exponents from -400 to 400 as they're written, so `0.01e401` is over the limit and `100e400` isn't. A lone number has no limits.
-- A refusal names every limit that was broken, even if the calculation is malformed too. A mistyped lone number is never said to break one.
+- In telling whether a refused text is a calculation, its leading signs are the unbroken run of `+` and `-` that it starts with once it's trimmed. Any run of ASCII letters, digits and points that begins with `0x` counts as a pattern there, even a mistyped one.
 - Each number lands as a lone one does. Each operation takes stored values and rounds its exact result once, to the nearest, ties to even. Overflow, subnormals, infinities and the signs of zeros follow IEEE 754.
 - An operation that gives a NaN gives the one that typing `nan` gives. A minus before a parenthesis only flips the sign bit, even a NaN's.
 - The rules on flips, steps and `p` hold for a calculation, with its result's bits standing for those that a typed number lands on.

@@ -43,6 +43,8 @@ A calculation is made of such numbers and patterns, `+`, `-`, `*`, `/` and paren
     │ #3           #1 + #2: rounded up by 2.775…e-17, a tie                        │
     │              0.3000000000000000444089209850062616169452667236328125          │
 
+A calculation's refusal names every limit that it broke, even if it's malformed too. A refused text counts as a calculation only if it has a parenthesis, a `*`, a `/`, or a `+` or `-` that's neither among its leading signs nor straight after an `e` or `E`. A pattern's `e` is a digit, so a sign after it does count. Any other refused text, such as `1,5e-500`, gets "That isn't a number".
+
 | Key | What it does |
 |-|-|
 | A paste, or any character that isn't listed below | Begins a number or a calculation. Enter stores it, and Esc drops it |

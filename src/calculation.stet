@@ -35,7 +35,7 @@ pub table Limit | most: Size {
 pub fn parse(text: Str) -> Calculation? {
   claim if result is some(parsed) { parsed.text == text.trim() }
 
-  if not broken_limits(text).is_empty() { return none }
+  if not exceeded_limits(text).is_empty() { return none }
   trimmed = text.trim()
   var parser = Parser { rest: trimmed }
   _ = try parser.read_sum()
@@ -43,14 +43,26 @@ pub fn parse(text: Str) -> Calculation? {
   Calculation { text: trimmed, stages: parser.stages }
 }
 
-// The text may be malformed, or huge, so this reads no number's value.
+// The limits that a refusal of this text names. A lone number has none, even if it's mistyped.
 pub fn broken_limits(text: Str) -> List<Limit> {
+  if looks_like_calculation(text.trim()) { exceeded_limits(text) } else { [] }
+}
+
+// Whether it has a parenthesis or an operator. A leading sign or an exponent's isn't an operator.
+fn looks_like_calculation(text: [u8]) -> Bool {
+  var rest = text[text.skip(0, signs)..]
+  loop {
+    word = rest[..rest.skip(0, word_characters)]
+    next = rest.get(word.size) else return false
+    if next is '(' | ')' | '*' | '/' { return true }
+    if signs.has(next) and not ends_in_exponent_marker(word) { return true }
+    rest = rest[word.size + 1..]
+  }
+}
+
+// The text may be malformed, or huge, so this reads no number's value.
+fn exceeded_limits(text: Str) -> List<Limit> {
   trimmed = text.trim()
-
-  // A lone number has no limits, even if it's mistyped.
-  (_, unsigned) = decimals.split_sign(trimmed)
-  if word_size(unsigned) == unsigned.size { return [] }
-
   var rest = trimmed.bytes, numbers = 0, has_large_exponent = false
   while not rest.is_empty() {
     word = rest[..word_size(rest)]
@@ -157,14 +169,17 @@ fn Parser.eat(edit self, token: Str) -> Bool {
 const signs = ascii_set("+-")
 const word_characters = ascii_set_where(c => c is '0'..='9' | '.' | 'a'..='z' | 'A'..='Z')
 
-// How much of the text's start could be one number with no sign. Only a pattern can end in an e, so
-// a sign after any other e is the exponent's.
+// How much of the text's start could be one number with no sign.
 fn word_size(text: [u8]) -> Size {
   size = text.skip(0, word_characters)
-  if patterns.has_prefix(text) { return size }
-  if text[..size].last() is some('e' | 'E') and text.get(size) is some('+' | '-') {
+  if ends_in_exponent_marker(text[..size]) and text.get(size) is some('+' | '-') {
     return text.skip(size + 1, word_characters)
   }
 
   size
+}
+
+// Only a pattern can end in an e, so a sign after any other e is the exponent's.
+fn ends_in_exponent_marker(word: [u8]) -> Bool {
+  word.last() is some('e' | 'E') and not patterns.has_prefix(word)
 }
