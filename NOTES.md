@@ -39,7 +39,7 @@ None.
 - The cursor stops at either end. When the precision changes, it stays as far from the left of its field as it can.
 - A short form such as 5.551…e-18 is cut off and never rounded. The whole number is underneath it.
 - A typed number or an error that would need over 2,000 zeros is written with an exponent, still with every digit. If what was typed is thousands of places away from the stored value in size, as 1e-999999999 is from 1, the error is written as the two exact terms of a subtraction.
-- On a screen that's too small for both panels, the bits scroll along with the decimals. Everything can be reached from 20 columns by 4 rows up, though a narrow screen cuts off the title's hexadecimal.
+- On a screen that's too small for both panels, the bits scroll along with the decimals. Everything can be reached from 20 columns by 4 rows up, with two exceptions: a narrow screen cuts off the title's hexadecimal, and a refusal may be cut off on a screen with no room for it, such as one of 20 by 4.
 - Storing a number scrolls the decimals to the top. Other keys leave them where they are.
 
 ### Bit patterns

@@ -105,11 +105,11 @@ What a calculation gives, once it has been split into stages. Splitting it is on
 In the program's own code, no index can be out of range, no sum can overflow and no contract can fail.
 
 ## What's only tested
-- **How a calculation is split into stages, and which are refused:** precedence, signs, spaces, where a pattern ends, the limits and the messages. Tests write out random trees and read them back, and try each limit from both sides.
+- **How a calculation is split into stages, and which are refused:** precedence, signs, spaces, where a pattern ends, the limits, which refused texts count as calculations, and the messages. Tests write out random trees and read them back, and try each limit from both sides.
 - **That a fraction is in lowest terms,** and is used only where the decimal never ends. That reducing it leaves no remainder is checked on every call.
 - **The rest of the wording:** the short forms such as 5.551…e-18, the names, and the other reasons why a line has no number. Tests compare each short form with the digits underneath it.
 - **The drawing.** Tests scroll through long numbers on screens of four sizes, from 45 columns up, and read back every digit. They also read the bits, the names, the formula and the cursor's caption off the bits panel. Another reads back every bit and digit of one number, on screens of random sizes from 20 columns by 4 rows up.
-- **The keys:** which action each stands for, how far the cursor moves, and how typing or pasting builds the text. The longest paste that's tested has 24 million digits.
+- **The keys:** which action each stands for, how far the cursor moves, and how typing or pasting builds the text. Tests compare typing with pasting, put a tab or a line break all through a calculation, and press Alt with every ASCII letter. The longest paste that's tested has 24 million digits.
 - **What's left of a typed NaN's payload** in the other precision.
 - **When a number is written with an exponent.**
 - **That nothing else panics.** Twelve assumptions are checked at run time, each by an explicit `panic`, and the libraries have checks of their own.
