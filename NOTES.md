@@ -54,7 +54,7 @@ None.
 - A calculation is made of numbers, `+`, `-`, `*`, `/` and parentheses. `*` and `/` bind tighter, and otherwise it goes left to right. One number in parentheses is a calculation too.
 - Spaces may stand between those, but a tab or a line break may not. A number's own sign touches the number, and a minus before a parenthesis touches the parenthesis. So `- 1`, `- (1)`, `+(1)` and `--(1)` are refused.
 - It may have 50 numbers, 2,000 characters once it's trimmed, and exponents from -400 to 400 as they're written, so `0.01e401` is over the limit and `100e400` isn't. A lone number has no limits.
-- In telling whether a refused text is a calculation, its leading signs are the unbroken run of `+` and `-` that it starts with once it's trimmed. Any run of ASCII letters, digits and points that begins with `0x` counts as a pattern there, even a mistyped one.
+- In telling whether a refused text is a calculation, its leading signs are the unbroken run of `+` and `-` that it starts with once it's trimmed. A pattern there is `0x` and any count of hexadecimal digits, so the minus in `0x3f8000e-1` is an operator, and the one in `0x.5e-1` isn't.
 - Each number lands as a lone one does. Each operation takes stored values and rounds its exact result once, to the nearest, ties to even. Overflow, subnormals, infinities and the signs of zeros follow IEEE 754.
 - An operation that gives a NaN gives the one that typing `nan` gives. A minus before a parenthesis only flips the sign bit, even a NaN's.
 - The rules on flips, steps and `p` hold for a calculation, with its result's bits standing for those that a typed number lands on.

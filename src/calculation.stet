@@ -60,6 +60,12 @@ fn looks_like_calculation(text: [u8]) -> Bool {
   }
 }
 
+// A pattern's e is a digit, but a decimal with a stray x, such as 0x.5e, isn't a pattern.
+fn ends_in_exponent_marker(word: [u8]) -> Bool {
+  is_pattern = patterns.has_prefix(word) and word[2..].all(c => c.to_digit(16) is not none)
+  word.last() is some('e' | 'E') and not is_pattern
+}
+
 // The text may be malformed, or huge, so this reads no number's value.
 fn exceeded_limits(text: Str) -> List<Limit> {
   trimmed = text.trim()
@@ -169,17 +175,14 @@ fn Parser.eat(edit self, token: Str) -> Bool {
 const signs = ascii_set("+-")
 const word_characters = ascii_set_where(c => c is '0'..='9' | '.' | 'a'..='z' | 'A'..='Z')
 
-// How much of the text's start could be one number with no sign.
+// How much of the text's start could be one number with no sign. Only a pattern can end in an e, so
+// a sign after any other e is the exponent's.
 fn word_size(text: [u8]) -> Size {
   size = text.skip(0, word_characters)
-  if ends_in_exponent_marker(text[..size]) and text.get(size) is some('+' | '-') {
+  if patterns.has_prefix(text) { return size }
+  if text[..size].last() is some('e' | 'E') and text.get(size) is some('+' | '-') {
     return text.skip(size + 1, word_characters)
   }
 
   size
-}
-
-// Only a pattern can end in an e, so a sign after any other e is the exponent's.
-fn ends_in_exponent_marker(word: [u8]) -> Bool {
-  word.last() is some('e' | 'E') and not patterns.has_prefix(word)
 }

@@ -202,3 +202,8 @@ test "leading signs, and a sign straight after an e that isn't a pattern's, aren
   text = each(" +-+1e401 ", "1e401,e-5", "1e+2E-3 1e401", "0x1,1e-500", "10x1e-5 1e401")
   expect broken_limits(text).is_empty() and parse(text) is none
 }
+
+test "a stray x doesn't make a decimal a pattern, but a pattern that lacks a digit is still one" {
+  expect broken_limits("-0X.{"3".repeat(2_100)}e+1").is_empty()
+  expect broken_limits("0x3f8000e-1e401") == [Limit.exponent]
+}
