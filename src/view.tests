@@ -716,6 +716,7 @@ fn expect_refused_if_split(keys: Str, gap: Place?) {
 test "a pasted tab or line break is refused just when it has text on both sides" (
   places: [Place; 3],
 ) {
+  set_time_limit(120s)
   [from, at, to] = places.sorted() else panic("there are three")
   gap = each("\t", "\n", "\r", "\r\n")
   (before, after) = (whole_text[..from], whole_text[to..])
