@@ -16,16 +16,24 @@ pub fn show(edit editor: Editor) -> Bool {
 
 // Returns false if the event is left for the rest of the screen.
 fn handle_event(edit editor: Editor, event: Event) -> Bool {
-  match event {
-    :paste(pasted) => editor.handle_event(:paste(on_one_row(pasted)))
+  input: Event = match event {
+    :paste(pasted) => :paste(on_one_row(pasted))
     // A line feed arrives as Ctrl-J.
-    :key(:tab, :plain) | :key(:char('j'), :ctrl) => editor.handle_event(:paste("\t"))
+    :key(:tab, :plain) | :key(:char('j'), :ctrl) => :paste("\t")
     // Caps Lock may be on, as for a pattern's digits.
-    :key(:char(letter), :alt) => editor.handle_event(:key(:char(letter.lower_ascii()), :alt))
+    :key(:char(letter), :alt) => :key(:char(letter.lower_ascii()), :alt)
     // The editor would start a new row at these, or move to another.
-    :key(:enter | :up | :down, _) | :key(:char('n' | 'p'), :ctrl) => false
-    else => editor.handle_event(event)
+    :key(:enter | :up | :down, _) | :key(:char('n' | 'p'), :ctrl) => return false
+    else => event
   }
+
+  (input is :paste(_) or is_editing_key(input)) and editor.handle_event(input)
+}
+
+// This asks a blank editor, since even a key that an editor doesn't handle ends its undo step.
+fn is_editing_key(key: Event) -> Bool {
+  var blank = Editor.new([])
+  blank.handle_event(key)
 }
 
 // Line breaks at the very end are dropped. Any other becomes a tab, which the parsers refuse if it

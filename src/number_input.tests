@@ -56,6 +56,11 @@ test "each key does what it does in term_ui's own input" {
   expect_like_stock_input([:key(:left, :ctrl), each(keystrokes)])
 }
 
+test "each key ends an undo step just if it does in term_ui's own input" {
+  digit = Event.key(:char('5'), :plain)
+  expect_like_stock_input([digit, each(keystrokes), digit, :key(:char('_'), :ctrl)])
+}
+
 test "any run of keys does what it does in term_ui's own input" (choices: List<u16>) {
   expect_like_stock_input(
     choices.first_items(60).map(choice => keystrokes[choice % keystrokes.size])
