@@ -1,5 +1,5 @@
 import ./float { Precision }
-import ./samples { double, entry, lone, on_machine, single }
+import ./samples { double, entry, labeled, lone, on_machine, single }
 
 fn summaries(stored: Float, typed: Str) -> List<Text> {
   readings(stored, entry(typed)).map(reading => "{reading.label}: {reading.summary}")
@@ -107,10 +107,6 @@ fn machine_neighbor(value: Float, direction: Direction) -> F64 {
     :single => F64(F32.from_bits(u32(value.bits())).nextafter(far))
     :double => F64.from_bits(value.bits()).nextafter(F64(far))
   }
-}
-
-fn labeled(all: [Reading], label: Str) -> Reading {
-  all.first_where(reading => reading.label == label) else panic("there's no line {label}")
 }
 
 test "each line has the number that the machine works out" (value: Float) {

@@ -1,8 +1,9 @@
-// Short ways for tests to write a pattern or a number.
+// Short ways for tests to write a pattern or a number, and to look at an answer.
 import ./calculation { Calculation }
 import ./decimals { BigDecimal }
 import ./entries { Entry }
 import ./float { Float }
+import ./report { Reading }
 import ./typed { Typed }
 
 pub fn single(bits: u32) -> Float { Float.from_bits(:single, bits) }
@@ -24,4 +25,8 @@ pub fn on_machine(value: Float) -> F64 {
     :single => F64(F32.from_bits(u32(value.bits())))
     :double => F64.from_bits(value.bits())
   }
+}
+
+pub fn labeled(all: [Reading], label: Str) -> Reading {
+  all.first_where(reading => reading.label == label) else panic("there's no line {label}")
 }

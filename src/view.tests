@@ -1,94 +1,67 @@
-// A Session runs the view with no terminal.
 import ./float { Float }
 import ./report { Reading }
-
-const up = "\x1b[A"
-const down = "\x1b[B"
-const right = "\x1b[C"
-const left = "\x1b[D"
-const home = "\x1b[H"
-const end = "\x1b[F"
-const escape = "\x1b"
-const backspace = "\x7f"
-const page_up = "\x1b[5~"
-const page_down = "\x1b[6~"
-
-// The program, on a screen that a test can type at.
-type Screen { app: App, session: ui.Session }
-
-fn Screen.new(size: (Int, Int)) -> Screen {
-  Screen { app: App.new(), session: ui.Session.new(size) }
-}
-
-// Returns what's drawn after these keys are typed.
-fn Screen.press(edit self, keys: Str) -> tui.Frame {
-  @session.send_keys(keys)
-  @session.render((edit provider) => with ui.View = edit provider { show(edit @app) })
-}
-
-fn screen_after(keys: Str) -> Text {
-  var screen = Screen((80, 24))
-  screen.press(keys).text()
+import ./screens {
+  Screen, backspace, decimal_rows, down, end, escape, home, left, page_down, page_up, paste, right,
+  up,
 }
 
 test "it opens on 0.1 in double precision" {
-  expect screen_after("").contains("double precision, 0x3fb999999999999a")
+  expect Screen.after("").text.contains("double precision, 0x3fb999999999999a")
 }
 
 test "Space flips the bit that the cursor has moved to" {
-  expect screen_after(" ").contains("0xbfb999999999999a")
-  expect screen_after("{right} ").contains("0x7fb999999999999a")
-  expect screen_after("{end}{left} ").contains("0x3fb9999999999998")
-  expect screen_after("{end}{home} ").contains("0xbfb999999999999a")
+  expect Screen.after(" ").text.contains("0xbfb999999999999a")
+  expect Screen.after("{right} ").text.contains("0x7fb999999999999a")
+  expect Screen.after("{end}{left} ").text.contains("0x3fb9999999999998")
+  expect Screen.after("{end}{home} ").text.contains("0xbfb999999999999a")
 }
 
 test "the screen shows the bit that the cursor has moved to" {
-  expect screen_after("").contains("bit 63:")
-  expect screen_after("{end}{left}").contains("bit 1:")
-  expect screen_after("{right}{right}p").contains("bit 29:")
+  expect Screen.after("").text.contains("bit 63:")
+  expect Screen.after("{end}{left}").text.contains("bit 1:")
+  expect Screen.after("{right}{right}p").text.contains("bit 29:")
 }
 
 test "Up and Down step to the neighbors" {
-  expect screen_after(up).contains("0x3fb999999999999b")
-  expect screen_after(down).contains("0x3fb9999999999999")
+  expect Screen.after(up).text.contains("0x3fb999999999999b")
+  expect Screen.after(down).text.contains("0x3fb9999999999999")
 }
 
 test "p switches the precision" {
-  expect screen_after("p").contains("single precision, 0x3dcccccd")
-  expect screen_after("pp") == screen_after("")
+  expect Screen.after("p").text.contains("single precision, 0x3dcccccd")
+  expect Screen.after("pp").text == Screen.after("").text
 }
 
 test "after a step or a flip there and back, p starts from what was typed" {
   there_and_back = each(up + down, "  ")
-  expect screen_after("16777217.0000000001\r{there_and_back}p").contains("0x4b800001")
-  expect screen_after("p{there_and_back}p").contains("0x3fb999999999999a")
+  expect Screen.after("16777217.0000000001\r{there_and_back}p").text.contains("0x4b800001")
+  expect Screen.after("p{there_and_back}p").text.contains("0x3fb999999999999a")
 }
 
 test "stepping back onto what was typed also undoes an edit made in the other precision" {
-  expect screen_after("{up}p{up}{down}p").contains("0x3fb999999999999a")
+  expect Screen.after("{up}p{up}{down}p").text.contains("0x3fb999999999999a")
 }
 
 test "stepping back onto the infinity that a number landed on brings the number back" {
-  expect screen_after("p1e39\r{down}{up}").contains("0x7f800000")
-  expect screen_after("p1e39\r{down}{up}p").contains("0x48078287f49c4a1d")
+  expect Screen.after("p1e39\r{down}{up}").text.contains("0x7f800000")
+  expect Screen.after("p1e39\r{down}{up}p").text.contains("0x48078287f49c4a1d")
 }
 
 test "p converts an edit, and restores it even from the typed number's bits" {
-  expect screen_after("p{up}p").contains("0x3fb99999c0000000")
-  expect screen_after("{up}p").contains("0x3dcccccd")
-  expect screen_after("{up}pp").contains("0x3fb999999999999b")
+  expect Screen.after("p{up}p").text.contains("0x3fb99999c0000000")
+  expect Screen.after("{up}p").text.contains("0x3dcccccd")
+  expect Screen.after("{up}pp").text.contains("0x3fb999999999999b")
 }
 
 test "a step with nowhere to go doesn't undo an edit" {
-  expect screen_after("1e39\r{up}p").contains("0x7f800000")
-  expect screen_after("1e39\r{up}p{up}") == screen_after("1e39\r{up}p")
-  expect screen_after("1e39\r{up}p{up}p").contains("0x48078287f49c4a1e")
+  expect Screen.after("1e39\r{up}p").text.contains("0x7f800000")
+  expect Screen.after("1e39\r{up}p{up}").text == Screen.after("1e39\r{up}p").text
+  expect Screen.after("1e39\r{up}p{up}p").text.contains("0x48078287f49c4a1e")
 }
 
 // The Error line and any digits under it.
 fn error_after(keys: Str) -> Text {
-  var screen = Screen((80, 24))
-  panel = decimal_rows(screen.press(keys)).join("\n")
+  panel = decimal_rows(Screen.after(keys).text).join("\n")
   (_, some(rest)) = panel.cut_text("Error") else panic("there's no such line")
   (error, _) = rest.cut_text("Next up")
   error.trim()
@@ -103,46 +76,40 @@ test "a typed 0 with its sign flipped isn't exactly what was typed" {
     ("0\r p", "0x80000000 ", other_zero),
     ("0\r p ", "0x00000000 ", same_value),
   )
-  expect screen_after(keys).contains(bits)
+  expect Screen.after(keys).text.contains(bits)
   expect error_after(keys) == error
 }
 
 test "Up and Down from a typed -0 end on the other zero" {
   expect error_after("-0\r") == same_value
-  expect screen_after("-0\r{up}{down}").contains("Exact value  positive zero")
+  expect Screen.after("-0\r{up}{down}").text.contains("Exact value  positive zero")
   expect error_after("-0\r{up}{down}") == other_zero
 }
 
 test "all that there is to say about 0.1 fits on the screen, and follows a step" {
-  screen = screen_after("")
+  screen = Screen.after("").text
   expect screen.contains("0.1000000000000000055511151231257827021181583404541015625")
   expect screen.contains("0.09999999999999999167332731531132594682276248931884765625")
   expect screen.contains("Gap down")
-  expect screen_after(down).contains("-8.326…e-18: the stored value is below what was typed")
+  expect Screen.after(down).text.contains("-8.326…e-18: the stored value is below what was typed")
 }
 
 test "long numbers scroll by rows and by pages, while the bits stay in view" {
   huge = "{right} "
-  expect not screen_after(huge).contains("Gap down")
-  expect not screen_after("{huge}j").contains("Exact value")
-  expect screen_after("{huge}jk") == screen_after(huge)
+  expect not Screen.after(huge).text.contains("Gap down")
+  expect not Screen.after("{huge}j").text.contains("Exact value")
+  expect Screen.after("{huge}jk").text == Screen.after(huge).text
 
-  bottom = screen_after(huge + page_down.repeat(9))
+  bottom = Screen.after(huge + page_down.repeat(9)).text
   expect bottom.contains("Gap down") and bottom.contains("0x7fb999999999999a")
-}
-
-// The rows inside the lower panel, without its border and its scrollbar.
-fn decimal_rows(frame: tui.Frame) -> List<Text> {
-  (_, some(panel)) = frame.text().cut_text("exact decimals") else panic("there's no such panel")
-  rows = panel.lines().filter(line => line.starts_with("│"))
-  rows.map(row => row.replace("│", "").replace("┃", " "))
 }
 
 // Presses j until nothing moves, and returns every row that was in view.
 fn Screen.read_to_end(edit self) -> List<Text> {
-  var in_view = decimal_rows(@press("")), rows = copy in_view
+  var in_view = decimal_rows(@text), rows = copy in_view
   loop {
-    next = decimal_rows(@press("j"))
+    @press("j")
+    next = decimal_rows(@text)
     if next == in_view { return rows }
     rows.push(next[next.size - 1])
     in_view = next
@@ -151,31 +118,38 @@ fn Screen.read_to_end(edit self) -> List<Text> {
 
 test "long numbers can be read to their last digit, by scrolling" {
   // A label is beside its number from 46 columns on.
-  var screen = Screen(each((80, 24), (132, 43), (46, 40), (45, 30)))
-  _ = screen.press(each("5e-324\r", "-1.7976931348623155e308\r", "p-1.2e-38\r"))
+  var screen = Screen.after("", size: each((80, 24), (132, 43), (46, 40), (45, 30)))
+  screen.press(each("5e-324\r", "-1.7976931348623155e308\r", "p-1.2e-38\r"))
   expected = screen.app.readings.map(reading => reading.label + reading.summary + reading.digits)
   expect screen.read_to_end().join("").replace(" ", "") == expected.join("").replace(" ", "")
 }
 
 test "paging down and back up passes over no row" {
-  var screen = Screen((80, 24))
-  _ = screen.press("-1.7976931348623155e308\r")
+  var screen = Screen.after("-1.7976931348623155e308\r")
   rows = screen.read_to_end()
   for key in [page_up, page_down] {
-    var seen = decimal_rows(screen.press(""))
-    for _ in 0..5 { seen.append(decimal_rows(screen.press(key))) }
+    var seen = decimal_rows(screen.text)
+    for _ in 0..5 {
+      screen.press(key)
+      seen.append(decimal_rows(screen.text))
+    }
+
     expect rows.all(row => seen.has(row))
   }
 }
 
 test "the lines below a very long typed number can be reached" {
-  pasted = "\x1b[200~0.{"3".repeat(15_000)}\x1b[201~\r"
-  expect screen_after(pasted + page_down.repeat(50)).contains("Gap down")
+  pasted = paste("0.{"3".repeat(15_000)}") + "\r"
+  expect Screen.after(pasted + page_down.repeat(50)).text.contains("Gap down")
 }
 
 test "the decimals can be reached in a short pane or a narrow one" {
-  var screen = Screen(each((80, 10), (40, 14), (24, 24)))
-  frames = List.filled_by(40, _ => screen.press(page_down).text())
+  var screen = Screen.after("", size: each((80, 10), (40, 14), (24, 24)))
+  frames = List.filled_by(40, _ => {
+    screen.press(page_down)
+    screen.text
+  })
+
   expect frames.any(frame => frame.contains("Gap down"))
 }
 
@@ -184,7 +158,7 @@ test "the decimals can be reached in a short pane or a narrow one" {
 fn Screen.read_page(edit self) -> Text {
   var frames = List<List<Text>>(), bottom = 0
   loop {
-    var text = @press(if frames.is_empty() { "" } else { "j" }).text()
+    var text = copy @text
     for filler in [" ", "│", "┃"] { text = text.replace(filler, "") }
     rows = text.split('\n').map(row => "{row}")
     if frames.last() is some(previous) {
@@ -195,6 +169,7 @@ fn Screen.read_page(edit self) -> Text {
     }
 
     frames.push(rows)
+    @press("j")
   }
 
   if frames.size == 1 { return frames[0].join("") }
@@ -203,8 +178,7 @@ fn Screen.read_page(edit self) -> Text {
 
 fn expect_everything_in_reach(size: (Int, Int)) {
   // These numbers have no two rows alike, which would look like the end.
-  var screen = Screen(size)
-  _ = screen.press("-1.2345678901234567e15\r{right}")
+  var screen = Screen.after("-1.2345678901234567e15\r{right}", size)
   page = screen.read_page()
   bits = screen.app.inspector.stored.bits().to_radix(2, 64)
   expect page.contains(bits[1..12]) and page.contains(bits[12..])
@@ -229,35 +203,37 @@ test "every bit and every digit can be read, at the sizes where the layout chang
 }
 
 test "a number that's being typed survives a change of layout" {
-  var screen = Screen((80, 24))
-  _ = screen.press("-25{left}")
+  var screen = Screen.after("-25{left}")
   screen.session.resize((80, 10))
-  expect screen.press(".\r").text().contains("0xc004000000000000")
+  screen.press(".\r")
+  expect screen.text.contains("0xc004000000000000")
 }
 
 test "on a small screen, storing a number brings its bits back into view" {
-  var screen = Screen((80, 10))
-  expect not screen.press(page_down).text().contains("double precision")
-  expect screen.press("-2.5\r").text().contains("0xc004000000000000")
+  var screen = Screen.after("", size: (80, 10))
+  screen.press(page_down)
+  expect not screen.text.contains("double precision")
+  screen.press("-2.5\r")
+  expect screen.text.contains("0xc004000000000000")
 }
 
 test "the wheel scrolls the decimals, and doesn't step the value" {
-  screen = screen_after("{right} \x1b[<65;30;12M")
+  screen = Screen.after("{right} \x1b[<65;30;12M").text
   expect not screen.contains("Exact value") and screen.contains("0x7fb999999999999a")
 }
 
 test "a number is typed with no key before it, and stored at Enter" {
-  expect screen_after("-2.5").contains("Number: -2.5")
-  expect screen_after("-2.5").contains("0x3fb999999999999a")
-  expect screen_after("-2.5\r").contains("0xc004000000000000")
-  expect screen_after("p.5\r").contains("single precision, 0x3f000000")
-  expect screen_after("inf\r").contains("positive infinity")
-  expect screen_after("NaN\r").contains("quiet NaN")
+  expect Screen.after("-2.5").text.contains("Number: -2.5")
+  expect Screen.after("-2.5").text.contains("0x3fb999999999999a")
+  expect Screen.after("-2.5\r").text.contains("0xc004000000000000")
+  expect Screen.after("p.5\r").text.contains("single precision, 0x3f000000")
+  expect Screen.after("inf\r").text.contains("positive infinity")
+  expect Screen.after("NaN\r").text.contains("quiet NaN")
 }
 
 test "every character that can begin a number does" {
   first = each("0123456789.+-iInN".char_list())
-  expect screen_after("{first}").contains("Number: {first}")
+  expect Screen.after("{first}").text.contains("Number: {first}")
 }
 
 test "a shortcut doesn't begin a number" {
@@ -265,12 +241,12 @@ test "a shortcut doesn't begin a number" {
 }
 
 test "a typographic minus or a decimal comma is refused, and not dropped" {
-  screen = screen_after(each("−1.5\r", ",5\r"))
+  screen = Screen.after(each("−1.5\r", ",5\r")).text
   expect screen.contains("That isn't a number") and screen.contains("0x3fb999999999999a")
 }
 
 test "a number can be pasted" {
-  expect screen_after("\x1b[200~1e23\n\x1b[201~\r").contains("99999999999999991611392")
+  expect Screen.after("{paste("1e23\n")}\r").text.contains("99999999999999991611392")
 }
 
 test "a paste is never trimmed down to a different number" (ascii: u8) {
@@ -278,21 +254,18 @@ test "a paste is never trimmed down to a different number" (ascii: u8) {
   if between is '0'..='9' | '.' | 'e' | 'E' | '+' | '-' | '*' | '/' { return }
 
   // The view takes a paste that begins a number, and the input takes one that goes on with it.
-  screen = screen_after("{each("", "-")}\x1b[200~1{between}500\x1b[201~\r")
+  screen = Screen.after("{each("", "-")}{paste("1{between}500")}\r").text
   expect screen.contains("That isn't a number") and screen.contains("0x3fb999999999999a")
 }
 
 test "a paste with an operator in it is worked out" {
   (operator, expected) = each(("+", "501"), ("-", "-499"), ("*", "500"), ("/", "0.002"))
-  expect Screen.after("\x1b[200~1{operator}500\x1b[201~\r").line("Unrounded").digits == expected
+  expect Screen.after("{paste("1{operator}500")}\r").line("Unrounded").digits == expected
 }
-
-// The bytes that a terminal sends for a paste, if it marks its pastes.
-fn paste(text: Str) -> Text { "\x1b[200~{text}\x1b[201~" }
 
 fn expect_typing_matches_pasting(text: Str) {
   if text.get(0) is none or text[0] is ' ' | 'p' | 'j' | 'k' | 'q' { return }
-  expect screen_after("{text}\r") == screen_after("{paste(text)}\r")
+  expect Screen.after("{text}\r").text == Screen.after("{paste(text)}\r").text
 }
 
 test "typing a text does just what pasting it does, whatever its first key" {
@@ -309,23 +282,23 @@ test "typing a text does just what pasting it does" (drawn: Char, ascii: List<u8
 }
 
 test "a mistake is refused, and can be corrected" {
-  expect screen_after("1q\r").contains("That isn't a number")
-  expect not screen_after("1q\r{backspace}").contains("That isn't a number")
-  expect screen_after("1q\r{backspace}\r") == screen_after("1\r")
+  expect Screen.after("1q\r").text.contains("That isn't a number")
+  expect not Screen.after("1q\r{backspace}").text.contains("That isn't a number")
+  expect Screen.after("1q\r{backspace}\r").text == Screen.after("1\r").text
 }
 
 test "shortcuts do nothing while a number is typed, and Esc drops it" {
-  expect screen_after("1p {up}{left}{escape}") == screen_after("")
+  expect Screen.after("1p {up}{left}{escape}").text == Screen.after("").text
 }
 
 test "a new number is shown from the top" {
-  expect screen_after("5e-324\r{page_down}1e-300\r") == screen_after("1e-300\r")
+  expect Screen.after("5e-324\r{page_down}1e-300\r").text == Screen.after("1e-300\r").text
 }
 
 test "the decimals stay where they are unless a number is stored" {
   scrolled = "5e-324\r{page_down}"
   keys = each("1q\r{escape}", "1{escape}", "  ", "{right}{left}")
-  expect screen_after(scrolled + keys) == screen_after(scrolled)
+  expect Screen.after(scrolled + keys).text == Screen.after(scrolled).text
 }
 
 type Dimension = Int where 1 <= it <= 100
@@ -361,36 +334,20 @@ test "any keys can be pressed on a screen of any size" (
     "nan\r",
     "é",
   ]
-  var app = App.new(), session = ui.Session.new(size)
-  for choice in choices.first_items(30) { session.send_keys(keys[choice % keys.size]) }
+  var screen = Screen { app: App.new(), session: ui.Session.new(size) }
+  for choice in choices.first_items(30) { screen.session.send_keys(keys[choice % keys.size]) }
 
-  _ = session.render((edit provider) => with ui.View = edit provider { show(edit app) })
+  screen.press("")
+  app = screen.app
   expect app.readings == report.readings(app.inspector.stored, app.inspector.typed)
-}
-
-// The screen is tall enough to show all of a short calculation.
-fn Screen.after(keys: Str) -> Screen {
-  var screen = Screen((100, 100))
-  _ = screen.press(keys)
-  screen
-}
-
-fn Screen.bits(self) -> u64 { @app.inspector.stored.bits() }
-
-fn Screen.line(self, label: Str) -> Reading {
-  @app.readings.first_where(reading => reading.label == label) else panic("there's no {label}")
-}
-
-fn Screen.stages(self) -> List<Text> {
-  @app.readings.filter(reading => reading.label.starts_with("#")).map(reading => reading.summary)
 }
 
 const equals_unrounded = "none: the stored value equals the unrounded result"
 
 test "0.1+0.2 shows where the error crept in" {
-  var screen = Screen.after("0.1+0.2\r")
-  expect screen.press("").text().contains("double precision, 0x3fd3333333333334")
-  expect decimal_rows(screen.press("")).map(row => row.trim()).first_items(14) == [
+  screen = Screen.after("0.1+0.2\r", size: (100, 100))
+  expect screen.text.contains("double precision, 0x3fd3333333333334")
+  expect decimal_rows(screen.text).map(row => row.trim()).first_items(14) == [
     "Exact value  3.00000000000000044…e-1, a positive normal number",
     "0.3000000000000000444089209850062616169452667236328125",
     "Typed        0.1+0.2",
@@ -505,23 +462,23 @@ test "an invalid operation gives the NaN that's typed as nan, and a minus flips 
 }
 
 test "a long calculation can be read to its last digit, by scrolling" {
-  var screen = Screen(each((80, 24), (45, 30)))
+  var screen = Screen.after("", size: each((80, 24), (45, 30)))
   counting = List.filled_by(90, at => "{at}").join("")
-  _ = screen.press("-( 0.{counting} / 7 )\r")
+  screen.press("-( 0.{counting} / 7 )\r")
   expected = screen.app.readings.map(reading => reading.label + reading.summary + reading.digits)
   expect screen.app.readings.size == 12
   expect screen.read_to_end().join("").replace(" ", "") == expected.join("").replace(" ", "")
 }
 
 test "the opening hint shows a calculation, even in a narrow pane" {
-  var screen = Screen(each((80, 24), (40, 18)))
-  expect screen.press("").text().lines()[0].contains("0.1+0.2")
+  screen = Screen.after("", size: each((80, 24), (40, 18)))
+  expect screen.text.lines()[0].contains("0.1+0.2")
 }
 
 test "a malformed calculation is refused, and leaves the value alone" {
   text = each("1+", "(1+2", "2(3)", "1**2", "--1", "1 2")
-  expect screen_after("{text}\r").contains("That isn't a number")
-  expect screen_after("{text}\r{escape}") == screen_after("")
+  expect Screen.after("{text}\r").text.contains("That isn't a number")
+  expect Screen.after("{text}\r{escape}").text == Screen.after("").text
 }
 
 fn ones(count: Size) -> Text { "1" + "+1".repeat(count - 1) }
@@ -533,14 +490,14 @@ test "a calculation that's over a limit is refused, with the limit named" {
     ("1+{"0".repeat(1_999)}", "2,000 characters"),
     ("1e401*{ones(1_000)}", "50 numbers and 2,000 characters and exponents from -400 to 400"),
   )
-  var screen = Screen.after("\x1b[200~{text}\x1b[201~\r")
-  expect screen.press("").text().contains(" A calculation may have only {limit}.")
+  screen = Screen.after("{paste(text)}\r", size: (100, 100))
+  expect screen.text.contains(" A calculation may have only {limit}.")
   expect screen.app.draft is not none and screen.app.inspector == App.new().inspector
 }
 
 test "a calculation that was over a limit can be corrected" {
-  expect not screen_after("1*1e401\r{backspace}").contains("may have only")
-  expect screen_after("1*1e401\r{backspace}0\r") == screen_after("1*1e400\r")
+  expect not Screen.after("1*1e401\r{backspace}").text.contains("may have only")
+  expect Screen.after("1*1e401\r{backspace}0\r").text == Screen.after("1*1e400\r").text
 }
 
 test "50 numbers are allowed, and a lone number has no limits" {
@@ -552,13 +509,13 @@ test "50 numbers are allowed, and a lone number has no limits" {
 test "a pattern is stored bit for bit, and a step is measured from its value" {
   var screen = Screen.after("0x3fd3333333333334\r")
   expect screen.bits() == 0x3fd3_3333_3333_3334
-  expect decimal_rows(screen.press("")).map(row => row.trim())[2..5] == [
+  expect decimal_rows(screen.text).map(row => row.trim())[2..5] == [
     "Typed        0x3fd3333333333334",
     "0.3000000000000000444089209850062616169452667236328125",
     "Error        {same_value}",
   ]
 
-  _ = screen.press(down)
+  screen.press(down)
   expect screen.bits() == 0x3fd3_3333_3333_3333
   expect screen.line("Error").summary == "-5.551…e-17: the stored value is below what was typed"
 }
@@ -567,7 +524,8 @@ test "a single's pattern doesn't change the precision, and is shown in lowercase
   (keys, title) =
     each(("", "double precision, 0x3fb99999a0000000 "), ("p", "single precision, 0x3dcccccd "))
   var screen = Screen.after("0X3DCCCCCD\r")
-  expect screen.press(keys).text().contains(title)
+  screen.press(keys)
+  expect screen.text.contains(title)
   expect screen.line("Typed")
     == Reading { label: "Typed", summary: "0x3dcccccd", digits: "0.100000001490116119384765625" }
   expect screen.line("Error") == Reading { label: "Error", summary: same_value }
@@ -577,7 +535,8 @@ test "a double's pattern is rounded in single precision, and p brings all of it 
   var screen = Screen.after("p0x3ff0000010000000\r")
   expect screen.bits() == 0x3f80_0000
   expect screen.line("Error").summary == "-5.960…e-8: the stored value is below what was typed"
-  expect screen.press("{up}{down}p").text().contains("0x3ff0000010000000")
+  screen.press("{up}{down}p")
+  expect screen.text.contains("0x3ff0000010000000")
 }
 
 test "a pattern may be a zero, an infinity or a subnormal" {
@@ -587,8 +546,8 @@ test "a pattern may be a zero, an infinity or a subnormal" {
     ("0x00000001\r", "0x36a0000000000000 ", "positive normal number", smallest_single),
     ("0x00000001\rp", "0x00000001 ", "positive subnormal number", smallest_single),
   )
-  var screen = Screen.after(keys)
-  expect screen.press("").text().lines()[1].contains(bits)
+  screen = Screen.after(keys)
+  expect screen.text.lines()[1].contains(bits)
   expect screen.line("Exact value").summary.ends_with(name)
   expect screen.line("Typed") == Reading { label: "Typed", summary: keys[..10], digits }
   expect screen.line("Error").summary == same_value
@@ -602,15 +561,18 @@ test "a NaN's pattern keeps its payload, and is converted as an edited NaN is" {
   expect screen.bits() == 0xfff4_0000_0000_0001
   expect screen.line("Typed").digits == "signaling NaN, sign bit set"
   expect screen.line("Error").summary == report.nan_error
-  expect screen.press("p").text().contains("single precision, 0xffa00000 ")
-  expect screen.press("  p").text().contains("double precision, 0xfff4000000000001 ")
+  screen.press("p")
+  expect screen.text.contains("single precision, 0xffa00000 ")
+  screen.press("  p")
+  expect screen.text.contains("double precision, 0xfff4000000000001 ")
 }
 
 test "typing the title's hexadecimal gives the bits that it showed" (value: Float) {
   switch = if value.precision == :single { "p" } else { "" }
   var shown = Screen.after(switch)
   shown.app.apply(:enter(:lone(:pattern(value))))
-  title = shown.press("").text().lines()[1].words().first_where(word => word.starts_with("0x"))
+  shown.press("")
+  title = shown.text.lines()[1].words().first_where(word => word.starts_with("0x"))
   expect Screen.after("{switch}{title else panic("there's none")}\r").app.inspector.stored == value
 }
 
@@ -626,8 +588,8 @@ test "a pattern with a sign or the wrong digits is refused, and leaves the value
     "+0x3f800000",
     "1*-0x3f800000",
   )
-  expect screen_after("{text}\r").contains("That isn't a number")
-  expect screen_after("{text}\r{escape}") == screen_after("")
+  expect Screen.after("{text}\r").text.contains("That isn't a number")
+  expect Screen.after("{text}\r{escape}").text == Screen.after("").text
 }
 
 test "a pattern is one number of a calculation" {
@@ -654,22 +616,22 @@ test "a minus may stand before a pattern's parenthesis, or subtract it" {
 }
 
 test "a signaling NaN survives a minus, and makes an operation invalid" {
-  var screen = Screen.after("p-(0X7F800001)+1\r")
+  screen = Screen.after("p-(0X7F800001)+1\r")
   expect screen.stages() == ["0X7F800001: exact", "-#1: exact", "1: exact", "#2 + #3: invalid"]
   expect screen.line("#2").digits == "signaling NaN, sign bit set" and screen.bits() == 0x7fc0_0000
   expect screen.line(each("Unrounded", "Error")).summary == "undefined"
 }
 
 test "the hint and the refusal each show a pattern, and fit in a row of 80 columns" {
-  expect screen_after("").lines()[0].trim()
+  expect Screen.after("").text.lines()[0].trim()
     == "Type a number or calculation: 0.1+0.2, -2.5e-7, 0x3f800000, inf or nan."
-  expect screen_after("0x\r").lines()[1].trim()
+  expect Screen.after("0x\r").text.lines()[1].trim()
     == "That isn't a number. Try 0.1, -2.5e-7, 0x3f800000, inf, nan or 0.1+0.2."
 }
 
 // Presses these keys and Enter. The number line should keep `words`, with gaps between them.
 fn expect_refused(keys: Str, words: Str) {
-  lines = screen_after("{keys}\r").lines().map(line => line.words().list().join(" "))
+  lines = Screen.after("{keys}\r").text.lines().map(line => line.words().list().join(" "))
   expect lines[0] == "Number: {words}"
   expect lines[1].starts_with("That isn't a number")
   expect lines[2].contains("double precision, 0x3fb999999999999a")
@@ -709,7 +671,7 @@ fn expect_refused_if_split(keys: Str, gap: Place?) {
   if gap is some(at) and 0 < at < whole_text.size {
     expect_refused(keys, "{whole_text[..at]} {whole_text[at..]}")
   } else {
-    expect screen_after("{keys}\r") == screen_after("{whole_text}\r")
+    expect Screen.after("{keys}\r").text == Screen.after("{whole_text}\r").text
   }
 }
 
@@ -732,7 +694,7 @@ test "a pasted tab or line break is refused just when it has text on both sides"
 }
 
 test "a paste that opens the number line loses the spaces at its ends, but keeps a tab" {
-  expect screen_after("{paste(" 1 \n")}e3") == screen_after("1e3")
+  expect Screen.after("{paste(" 1 \n")}e3").text == Screen.after("1e3").text
   expect_refused("{paste("1\t")}500", "1 500")
 }
 
@@ -746,7 +708,7 @@ test "a Tab or a line feed does no harm at either end of a number" {
 }
 
 test "a Tab or a line feed does nothing while the number line is closed" {
-  expect screen_after("5e-324\r{each("\t", "\n")}") == screen_after("5e-324\r")
+  expect Screen.after("5e-324\r{each("\t", "\n")}").text == Screen.after("5e-324\r").text
 }
 
 test "a typed Tab or line feed is refused just when it has text on both sides" {
@@ -770,15 +732,15 @@ test "a mistyped lone number isn't blamed on a calculation's limit" {
     "3.14159{" 14159".repeat(59)}",
     "0.{"3".repeat(2_100)},",
   )
-  var screen = Screen.after("{paste(text)}\r")
-  expect screen.press("").text().lines()[1].starts_with(" That isn't a number")
+  screen = Screen.after("{paste(text)}\r")
+  expect screen.text.lines()[1].starts_with(" That isn't a number")
   expect screen.app.draft.map(draft => draft.editor.text()) == text
   expect screen.app.inspector == App.new().inspector
 }
 
 test "a mistyped calculation is still told its limit, and a lone number has none" {
   text = each("1e401*1", "1e401+", "(1e401", "1e401*1,5", "0x3f80000e-1e401")
-  expect screen_after("{text}\r").lines()[1]
+  expect Screen.after("{text}\r").text.lines()[1]
     == " A calculation may have only exponents from -400 to 400."
   expect Screen.after("1.5e-500\r").line("Exact value").summary == "positive zero"
 }

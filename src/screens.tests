@@ -1,0 +1,54 @@
+// The program on a screen with no terminal, and the keys that tests press there.
+import extra/term_ui as ui
+import ./app { App }
+import ./report { Reading }
+import ./samples { labeled }
+import ./view
+
+pub const up = "\x1b[A"
+pub const down = "\x1b[B"
+pub const right = "\x1b[C"
+pub const left = "\x1b[D"
+pub const home = "\x1b[H"
+pub const end = "\x1b[F"
+pub const escape = "\x1b"
+pub const backspace = "\x7f"
+pub const page_up = "\x1b[5~"
+pub const page_down = "\x1b[6~"
+
+// The bytes that a terminal sends for a paste, if it marks its pastes.
+pub fn paste(text: Str) -> Text { "\x1b[200~{text}\x1b[201~" }
+
+pub const usual_size = (80, 24)
+
+// `text` is what was drawn after the latest keys.
+pub data Screen { app: App, session: ui.Session, text: Text = "" }
+
+// Starts the program afresh, and presses these keys.
+pub fn Screen.after(keys: Str, size: (Int, Int) = usual_size) -> Screen {
+  var screen = Screen { app: App.new(), session: ui.Session.new(size) }
+  screen.press(keys)
+  screen
+}
+
+pub fn Screen.press(edit self, keys: Str) {
+  @session.send_keys(keys)
+  frame = @session.render((edit provider) => with ui.View = edit provider { view.show(edit @app) })
+  @text = frame.text()
+}
+
+pub fn Screen.bits(self) -> u64 { @app.inspector.stored.bits() }
+
+// This and `stages` find their lines whether or not they're in view.
+pub fn Screen.line(self, label: Str) -> Reading { labeled(@app.readings, label) }
+
+pub fn Screen.stages(self) -> List<Text> {
+  @app.readings.filter(reading => reading.label.starts_with("#")).map(reading => reading.summary)
+}
+
+// The rows inside the lower panel, without its border and its scrollbar.
+pub fn decimal_rows(drawn: Str) -> List<Text> {
+  (_, some(panel)) = drawn.cut_text("exact decimals") else panic("there's no such panel")
+  rows = panel.lines().filter(line => line.starts_with("│"))
+  rows.map(row => row.replace("│", "").replace("┃", " "))
+}
