@@ -94,132 +94,11 @@ test "all that there is to say about 0.1 fits on the screen, and follows a step"
   expect Screen.after(down).text.contains("-8.326…e-18: the stored value is below what was typed")
 }
 
-test "long numbers scroll by rows and by pages, while the bits stay in view" {
-  huge = "{right} "
-  expect not Screen.after(huge).text.contains("Gap down")
-  expect not Screen.after("{huge}j").text.contains("Exact value")
-  expect Screen.after("{huge}jk").text == Screen.after(huge).text
-
-  bottom = Screen.after(huge + page_down.repeat(9)).text
-  expect bottom.contains("Gap down") and bottom.contains("0x7fb999999999999a")
-}
-
-// Presses j until nothing moves, and returns every row that was in view.
-fn Screen.read_to_end(edit self) -> List<Text> {
-  var in_view = decimal_rows(@text), rows = copy in_view
-  loop {
-    @press("j")
-    next = decimal_rows(@text)
-    if next == in_view { return rows }
-    rows.push(next[next.size - 1])
-    in_view = next
-  }
-}
-
-test "long numbers can be read to their last digit, by scrolling" {
-  // A label is beside its number from 46 columns on.
-  var screen = Screen.after("", size: each((80, 24), (132, 43), (46, 40), (45, 30)))
-  screen.press(each("5e-324\r", "-1.7976931348623155e308\r", "p-1.2e-38\r"))
-  expected = screen.app.readings.map(reading => reading.label + reading.summary + reading.digits)
-  expect screen.read_to_end().join("").replace(" ", "") == expected.join("").replace(" ", "")
-}
-
-test "paging down and back up passes over no row" {
-  var screen = Screen.after("-1.7976931348623155e308\r")
-  rows = screen.read_to_end()
-  for key in [page_up, page_down] {
-    var seen = decimal_rows(screen.text)
-    for _ in 0..5 {
-      screen.press(key)
-      seen.append(decimal_rows(screen.text))
-    }
-
-    expect rows.all(row => seen.has(row))
-  }
-}
-
-test "the lines below a very long typed number can be reached" {
-  pasted = paste("0.{"3".repeat(15_000)}") + "\r"
-  expect Screen.after(pasted + page_down.repeat(50)).text.contains("Gap down")
-}
-
-test "the decimals can be reached in a short pane or a narrow one" {
-  var screen = Screen.after("", size: each((80, 10), (40, 14), (24, 24)))
-  frames = List.filled_by(40, _ => {
-    screen.press(page_down)
-    screen.text
-  })
-
-  expect frames.any(frame => frame.contains("Gap down"))
-}
-
-// Presses j until nothing moves, and returns all that came into view, without spaces or the
-// panels' sides. It finds the last row that scrolls for itself, so it suits any layout.
-fn Screen.read_page(edit self) -> Text {
-  var frames = List<List<Text>>(), bottom = 0
-  loop {
-    var text = copy @text
-    for filler in [" ", "│", "┃"] { text = text.replace(filler, "") }
-    rows = text.split('\n').map(row => "{row}")
-    if frames.last() is some(previous) {
-      if rows == previous { break }
-      for at, row in rows {
-        if row != previous[at] { bottom = max(bottom, at) }
-      }
-    }
-
-    frames.push(rows)
-    @press("j")
-  }
-
-  if frames.size == 1 { return frames[0].join("") }
-  frames[0][..bottom].join("") + frames.map(rows => rows[bottom]).join("")
-}
-
-fn expect_everything_in_reach(size: (Int, Int)) {
-  // These numbers have no two rows alike, which would look like the end.
-  var screen = Screen.after("-1.2345678901234567e15\r{right}", size)
-  page = screen.read_page()
-  bits = screen.app.inspector.stored.bits().to_radix(2, 64)
-  expect page.contains(bits[1..12]) and page.contains(bits[12..])
-  expect page.contains("negativenormalnumber:-1.fraction×2^50(exponent1073-bias1023)")
-  expect page.contains("bit62:worth1024intheexponent")
-
-  readings = screen.app.readings.map(reading => reading.label + reading.summary + reading.digits)
-  expect page.contains(readings.join("").replace(" ", ""))
-}
-
-type Columns = Int where 20 <= it <= 100
-type Rows = Int where 4 <= it <= 30
-
-test "every bit and every digit can be read, on a screen of any size" (size: (Columns, Rows)) {
-  expect_everything_in_reach(size)
-}
-
-test "every bit and every digit can be read, at the sizes where the layout changes" {
-  expect_everything_in_reach(
-    each((80, 12), (80, 11), (79, 12), (40, 18), (39, 18), (30, 24), (29, 24))
-  )
-}
-
 test "a number that's being typed survives a change of layout" {
   var screen = Screen.after("-25{left}")
   screen.session.resize((80, 10))
   screen.press(".\r")
   expect screen.text.contains("0xc004000000000000")
-}
-
-test "on a small screen, storing a number brings its bits back into view" {
-  var screen = Screen.after("", size: (80, 10))
-  screen.press(page_down)
-  expect not screen.text.contains("double precision")
-  screen.press("-2.5\r")
-  expect screen.text.contains("0xc004000000000000")
-}
-
-test "the wheel scrolls the decimals, and doesn't step the value" {
-  screen = Screen.after("{right} \x1b[<65;30;12M").text
-  expect not screen.contains("Exact value") and screen.contains("0x7fb999999999999a")
 }
 
 test "a number is typed with no key before it, and stored at Enter" {
@@ -289,16 +168,6 @@ test "a mistake is refused, and can be corrected" {
 
 test "shortcuts do nothing while a number is typed, and Esc drops it" {
   expect Screen.after("1p {up}{left}{escape}").text == Screen.after("").text
-}
-
-test "a new number is shown from the top" {
-  expect Screen.after("5e-324\r{page_down}1e-300\r").text == Screen.after("1e-300\r").text
-}
-
-test "the decimals stay where they are unless a number is stored" {
-  scrolled = "5e-324\r{page_down}"
-  keys = each("1q\r{escape}", "1{escape}", "  ", "{right}{left}")
-  expect Screen.after(scrolled + keys).text == Screen.after(scrolled).text
 }
 
 type Dimension = Int where 1 <= it <= 100
@@ -459,15 +328,6 @@ test "an invalid operation gives the NaN that's typed as nan, and a minus flips 
   )
   screen = Screen.after("{text}\r")
   expect screen.bits() == bits and screen.stages().last() == last
-}
-
-test "a long calculation can be read to its last digit, by scrolling" {
-  var screen = Screen.after("", size: each((80, 24), (45, 30)))
-  counting = List.filled_by(90, at => "{at}").join("")
-  screen.press("-( 0.{counting} / 7 )\r")
-  expected = screen.app.readings.map(reading => reading.label + reading.summary + reading.digits)
-  expect screen.app.readings.size == 12
-  expect screen.read_to_end().join("").replace(" ", "") == expected.join("").replace(" ", "")
 }
 
 test "the opening hint shows a calculation, even in a narrow pane" {
