@@ -52,3 +52,35 @@ pub fn decimal_rows(drawn: Str) -> List<Text> {
   rows = panel.lines().filter(line => line.starts_with("│"))
   rows.map(row => row.replace("│", "").replace("┃", " "))
 }
+
+const not_a_number = "That isn't a number. Try 0.1, -2.5e-7, 0x3f800000, inf, nan or 0.1+0.2."
+
+// Presses these keys and Enter. The number line should stay open with the text `kept`, over the
+// message, and nothing else should change.
+pub fn expect_refused(
+  keys: Str,
+  kept: Str,
+  message: Str = not_a_number,
+  size: (Int, Int) = usual_size,
+) {
+  fresh = Screen.after("", size)
+  var screen = Screen.after("{keys}\r", size)
+  expect screen.app.draft.map(draft => draft.editor.text()) == kept
+  expect screen.app.inspector == fresh.app.inspector
+
+  [number_row, message_row, title, ..] = screen.text.lines() else panic("there are too few rows")
+  whole_row = " Number: {as_drawn(kept)}"
+  if whole_row.size < size.0 { expect number_row.words().list() == whole_row.words().list() }
+  expect message_row == " {message}"
+  expect title.contains("double precision, 0x3fb999999999999a")
+
+  screen.press(escape)
+  expect screen.text == fresh.text
+}
+
+// Any control character but a tab is drawn as a question mark.
+fn as_drawn(text: Str) -> Text {
+  text.char_list()
+    .map(c => if c is '\x00'..='\x1f' | '\x7f' and c != '\t' { "?" } else { "{c}" })
+    .join("")
+}

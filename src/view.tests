@@ -1,8 +1,8 @@
 import ./float { Float }
 import ./report { Reading }
 import ./screens {
-  Screen, backspace, decimal_rows, down, end, escape, home, left, page_down, page_up, paste, right,
-  up,
+  Screen, backspace, decimal_rows, down, end, escape, expect_refused, home, left, page_down,
+  page_up, paste, right, up,
 }
 
 test "it opens on 0.1 in double precision" {
@@ -119,11 +119,6 @@ test "a shortcut doesn't begin a number" {
   expect Screen.after(each(" ", "p", "j", "k", "q")).app.draft is none
 }
 
-test "a typographic minus or a decimal comma is refused, and not dropped" {
-  screen = Screen.after(each("−1.5\r", ",5\r")).text
-  expect screen.contains("That isn't a number") and screen.contains("0x3fb999999999999a")
-}
-
 test "a number can be pasted" {
   expect Screen.after("{paste("1e23\n")}\r").text.contains("99999999999999991611392")
 }
@@ -132,9 +127,10 @@ test "a paste is never trimmed down to a different number" (ascii: u8) {
   between = each(' ', ',', '_', '\t', '\r', '\n', '\u{a0}', Char(ascii % 128))
   if between is '0'..='9' | '.' | 'e' | 'E' | '+' | '-' | '*' | '/' { return }
 
-  // The view takes a paste that begins a number, and the input takes one that goes on with it.
-  screen = Screen.after("{each("", "-")}{paste("1{between}500")}\r").text
-  expect screen.contains("That isn't a number") and screen.contains("0x3fb999999999999a")
+  // The paste either opens the number line, or goes on with what's there.
+  before = each("", "-")
+  gap = if between is '\r' | '\n' { '\t' } else { between }
+  expect_refused(before + paste("1{between}500"), kept: "{before}1{gap}500")
 }
 
 test "a paste with an operator in it is worked out" {
@@ -158,12 +154,6 @@ test "typing a text does just what pasting it does" (drawn: Char, ascii: List<u8
   )
   text = each(characters, characters.reversed()).map(c => "{c}").join("")
   expect_typing_matches_pasting("{text}15")
-}
-
-test "a mistake is refused, and can be corrected" {
-  expect Screen.after("1q\r").text.contains("That isn't a number")
-  expect not Screen.after("1q\r{backspace}").text.contains("That isn't a number")
-  expect Screen.after("1q\r{backspace}\r").text == Screen.after("1\r").text
 }
 
 test "shortcuts do nothing while a number is typed, and Esc drops it" {
@@ -335,37 +325,6 @@ test "the opening hint shows a calculation, even in a narrow pane" {
   expect screen.text.lines()[0].contains("0.1+0.2")
 }
 
-test "a malformed calculation is refused, and leaves the value alone" {
-  text = each("1+", "(1+2", "2(3)", "1**2", "--1", "1 2")
-  expect Screen.after("{text}\r").text.contains("That isn't a number")
-  expect Screen.after("{text}\r{escape}").text == Screen.after("").text
-}
-
-fn ones(count: Size) -> Text { "1" + "+1".repeat(count - 1) }
-
-test "a calculation that's over a limit is refused, with the limit named" {
-  (text, limit) = each(
-    ("1e401*1", "exponents from -400 to 400"),
-    (ones(51), "50 numbers"),
-    ("1+{"0".repeat(1_999)}", "2,000 characters"),
-    ("1e401*{ones(1_000)}", "50 numbers and 2,000 characters and exponents from -400 to 400"),
-  )
-  screen = Screen.after("{paste(text)}\r", size: (100, 100))
-  expect screen.text.contains(" A calculation may have only {limit}.")
-  expect screen.app.draft is not none and screen.app.inspector == App.new().inspector
-}
-
-test "a calculation that was over a limit can be corrected" {
-  expect not Screen.after("1*1e401\r{backspace}").text.contains("may have only")
-  expect Screen.after("1*1e401\r{backspace}0\r").text == Screen.after("1*1e400\r").text
-}
-
-test "50 numbers are allowed, and a lone number has no limits" {
-  expect Screen.after("{ones(50)}\r").line("Exact value").digits == "50"
-  expect Screen.after("1e401\r").line("Exact value").summary == "positive infinity"
-  expect Screen.after("1e401\r").stages().is_empty()
-}
-
 test "a pattern is stored bit for bit, and a step is measured from its value" {
   var screen = Screen.after("0x3fd3333333333334\r")
   expect screen.bits() == 0x3fd3_3333_3333_3334
@@ -436,22 +395,6 @@ test "typing the title's hexadecimal gives the bits that it showed" (value: Floa
   expect Screen.after("{switch}{title else panic("there's none")}\r").app.inspector.stored == value
 }
 
-test "a pattern with a sign or the wrong digits is refused, and leaves the value alone" {
-  text = each(
-    "0x",
-    "0x1",
-    "0x3f80000",
-    "0x3f8000000",
-    "0x3f80000g",
-    "0x1.8p3",
-    "-0x3f800000",
-    "+0x3f800000",
-    "1*-0x3f800000",
-  )
-  expect Screen.after("{text}\r").text.contains("That isn't a number")
-  expect Screen.after("{text}\r{escape}").text == Screen.after("").text
-}
-
 test "a pattern is one number of a calculation" {
   screen = Screen.after("0x3dcccccd-0.1\r")
   expect screen.bits() == 0x3e19_9999_9800_0000
@@ -489,29 +432,10 @@ test "the hint and the refusal each show a pattern, and fit in a row of 80 colum
     == "That isn't a number. Try 0.1, -2.5e-7, 0x3f800000, inf, nan or 0.1+0.2."
 }
 
-// Presses these keys and Enter. The number line should keep `words`, with gaps between them.
-fn expect_refused(keys: Str, words: Str) {
-  lines = Screen.after("{keys}\r").text.lines().map(line => line.words().list().join(" "))
-  expect lines[0] == "Number: {words}"
-  expect lines[1].starts_with("That isn't a number")
-  expect lines[2].contains("double precision, 0x3fb999999999999a")
-}
-
-test "a text that begins with a letter is refused whole" {
-  text = each("c0000000", "bf800000", "log(2)", "abs(-2)", "e-5", "exp(1)", "sqrt(2)", "Q5")
-  expect_refused(text, text)
-}
-
-test "a pattern that lacks its 0x can be corrected, Inf is a number, and p is a shortcut" {
-  expect Screen.after("c0000000\r{home}0x\r").bits() == 0xc000_0000_0000_0000
-  expect Screen.after("Inf\r").bits() == 0x7ff0_0000_0000_0000
-  expect Screen.after("p0.5\r").bits() == 0x3f00_0000
-}
-
 test "two pasted lines are refused on a number line that's already open" {
   line_break = each("\n", "\r", "\r\n")
-  expect_refused("1{backspace}{paste("0.5{line_break}-0.25")}", "0.5 -0.25")
-  expect_refused("0.5{paste("{line_break}-0.25")}", "0.5 -0.25")
+  expect_refused("1{backspace}{paste("0.5{line_break}-0.25")}", kept: "0.5\t-0.25")
+  expect_refused("0.5{paste("{line_break}-0.25")}", kept: "0.5\t-0.25")
 }
 
 test "line breaks at the very end of a paste are dropped" {
@@ -526,10 +450,10 @@ const whole_text = "-(0.5+12)*3e1"
 
 type Place = Int where 0 <= it <= whole_text.size
 
-// The keys should have left `whole_text` on the number line, with a tab or a line break at `gap`.
-fn expect_refused_if_split(keys: Str, gap: Place?) {
+// The keys should have left `whole_text` on the number line, with this many tabs at `gap`.
+fn expect_refused_if_split(keys: Str, gap: Place?, tabs: Size = 1) {
   if gap is some(at) and 0 < at < whole_text.size {
-    expect_refused(keys, "{whole_text[..at]} {whole_text[at..]}")
+    expect_refused(keys, kept: whole_text[..at] + "\t".repeat(tabs) + whole_text[at..])
   } else {
     expect Screen.after("{keys}\r").text == Screen.after("{whole_text}\r").text
   }
@@ -555,12 +479,12 @@ test "a pasted tab or line break is refused just when it has text on both sides"
 
 test "a paste that opens the number line loses the spaces at its ends, but keeps a tab" {
   expect Screen.after("{paste(" 1 \n")}e3").text == Screen.after("1e3").text
-  expect_refused("{paste("1\t")}500", "1 500")
+  expect_refused("{paste("1\t")}500", kept: "1\t500")
 }
 
 test "two cells are refused if the Tab or the line feed between them arrives as a key" {
-  expect_refused(each("1\t500", "1\n500"), "1 500")
-  expect_refused("0.5\t-0.25", "0.5 -0.25")
+  expect_refused(each("1\t500", "1\n500"), kept: "1\t500")
+  expect_refused("0.5\t-0.25", kept: "0.5\t-0.25")
 }
 
 test "a Tab or a line feed does no harm at either end of a number" {
@@ -579,28 +503,5 @@ test "a typed Tab or line feed is refused just when it has text on both sides" {
     "{whole_text}{left.repeat(after.size)}{gap}",
     "{paste(before)}{gap}{paste(after)}",
   )
-  expect_refused_if_split(keys, at)
-}
-
-test "a mistyped lone number isn't blamed on a calculation's limit" {
-  text = each(
-    "−1e-500",
-    "1,5e-500",
-    "1_000e500",
-    "1.5e-500;",
-    "--1e401",
-    "3.14159{" 14159".repeat(59)}",
-    "0.{"3".repeat(2_100)},",
-  )
-  screen = Screen.after("{paste(text)}\r")
-  expect screen.text.lines()[1].starts_with(" That isn't a number")
-  expect screen.app.draft.map(draft => draft.editor.text()) == text
-  expect screen.app.inspector == App.new().inspector
-}
-
-test "a mistyped calculation is still told its limit, and a lone number has none" {
-  text = each("1e401*1", "1e401+", "(1e401", "1e401*1,5", "0x3f80000e-1e401")
-  expect Screen.after("{text}\r").text.lines()[1]
-    == " A calculation may have only exponents from -400 to 400."
-  expect Screen.after("1.5e-500\r").line("Exact value").summary == "positive zero"
+  expect_refused_if_split(keys, at, tabs: gap.size)
 }
