@@ -16,6 +16,8 @@ pub const backspace = "\x7f"
 pub const page_up = "\x1b[5~"
 pub const page_down = "\x1b[6~"
 
+pub const shortcuts: List<Char> = [' ', 'p', 'j', 'k', 'q']
+
 // The bytes that a terminal sends for a paste, if it marks its pastes.
 pub fn paste(text: Str) -> Text { "\x1b[200~{text}\x1b[201~" }
 
@@ -83,4 +85,18 @@ fn as_drawn(text: Str) -> Text {
   text.char_list()
     .map(c => if c is '\x00'..='\x1f' | '\x7f' and c != '\t' { "?" } else { "{c}" })
     .join("")
+}
+
+// Spaces could stand at some places in this, and not at others.
+pub const whole_text = "-(0.5+12)*3e1"
+
+pub type Place = Int where 0 <= it <= whole_text.size
+
+// The keys should have left `whole_text` on the number line, with this many tabs at `gap`.
+pub fn expect_refused_if_split(keys: Str, gap: Place?, tabs: Size = 1) {
+  if gap is some(at) and 0 < at < whole_text.size {
+    expect_refused(keys, kept: whole_text[..at] + "\t".repeat(tabs) + whole_text[at..])
+  } else {
+    expect Screen.after("{keys}\r").text == Screen.after("{whole_text}\r").text
+  }
 }

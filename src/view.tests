@@ -94,72 +94,6 @@ test "all that there is to say about 0.1 fits on the screen, and follows a step"
   expect Screen.after(down).text.contains("-8.326…e-18: the stored value is below what was typed")
 }
 
-test "a number that's being typed survives a change of layout" {
-  var screen = Screen.after("-25{left}")
-  screen.session.resize((80, 10))
-  screen.press(".\r")
-  expect screen.text.contains("0xc004000000000000")
-}
-
-test "a number is typed with no key before it, and stored at Enter" {
-  expect Screen.after("-2.5").text.contains("Number: -2.5")
-  expect Screen.after("-2.5").text.contains("0x3fb999999999999a")
-  expect Screen.after("-2.5\r").text.contains("0xc004000000000000")
-  expect Screen.after("p.5\r").text.contains("single precision, 0x3f000000")
-  expect Screen.after("inf\r").text.contains("positive infinity")
-  expect Screen.after("NaN\r").text.contains("quiet NaN")
-}
-
-test "every character that can begin a number does" {
-  first = each("0123456789.+-iInN".char_list())
-  expect Screen.after("{first}").text.contains("Number: {first}")
-}
-
-test "a shortcut doesn't begin a number" {
-  expect Screen.after(each(" ", "p", "j", "k", "q")).app.draft is none
-}
-
-test "a number can be pasted" {
-  expect Screen.after("{paste("1e23\n")}\r").text.contains("99999999999999991611392")
-}
-
-test "a paste is never trimmed down to a different number" (ascii: u8) {
-  between = each(' ', ',', '_', '\t', '\r', '\n', '\u{a0}', Char(ascii % 128))
-  if between is '0'..='9' | '.' | 'e' | 'E' | '+' | '-' | '*' | '/' { return }
-
-  // The paste either opens the number line, or goes on with what's there.
-  before = each("", "-")
-  gap = if between is '\r' | '\n' { '\t' } else { between }
-  expect_refused(before + paste("1{between}500"), kept: "{before}1{gap}500")
-}
-
-test "a paste with an operator in it is worked out" {
-  (operator, expected) = each(("+", "501"), ("-", "-499"), ("*", "500"), ("/", "0.002"))
-  expect Screen.after("{paste("1{operator}500")}\r").line("Unrounded").digits == expected
-}
-
-fn expect_typing_matches_pasting(text: Str) {
-  if text.get(0) is none or text[0] is ' ' | 'p' | 'j' | 'k' | 'q' { return }
-  expect Screen.after("{text}\r").text == Screen.after("{paste(text)}\r").text
-}
-
-test "typing a text does just what pasting it does, whatever its first key" {
-  expect_typing_matches_pasting("{Char(u8(each(32..127)))}15")
-}
-
-test "typing a text does just what pasting it does" (drawn: Char, ascii: List<u8>) {
-  // Control characters are other keys.
-  characters = ([drawn] + ascii.first_items(12).map(byte => Char(byte % 128))).filter(
-    c => c is not '\x00'..='\x1f' | '\x7f'..='\u{9f}'
-  )
-  text = each(characters, characters.reversed()).map(c => "{c}").join("")
-  expect_typing_matches_pasting("{text}15")
-}
-
-test "shortcuts do nothing while a number is typed, and Esc drops it" {
-  expect Screen.after("1p {up}{left}{escape}").text == Screen.after("").text
-}
-
 type Dimension = Int where 1 <= it <= 100
 
 test "any keys can be pressed on a screen of any size" (
@@ -430,78 +364,4 @@ test "the hint and the refusal each show a pattern, and fit in a row of 80 colum
     == "Type a number or calculation: 0.1+0.2, -2.5e-7, 0x3f800000, inf or nan."
   expect Screen.after("0x\r").text.lines()[1].trim()
     == "That isn't a number. Try 0.1, -2.5e-7, 0x3f800000, inf, nan or 0.1+0.2."
-}
-
-test "two pasted lines are refused on a number line that's already open" {
-  line_break = each("\n", "\r", "\r\n")
-  expect_refused("1{backspace}{paste("0.5{line_break}-0.25")}", kept: "0.5\t-0.25")
-  expect_refused("0.5{paste("{line_break}-0.25")}", kept: "0.5\t-0.25")
-}
-
-test "line breaks at the very end of a paste are dropped" {
-  line_breaks = each("\n", "\r", "\r\n", "\n\r\n")
-  keys = each("2*{paste("0.5{line_breaks}")}", paste("2*0.5{line_breaks}"))
-  screen = Screen.after("{keys}+1\r")
-  expect screen.bits() == 0x4000_0000_0000_0000 and screen.line("Typed").digits == "2*0.5+1"
-}
-
-// Spaces could stand at some places in this, and not at others.
-const whole_text = "-(0.5+12)*3e1"
-
-type Place = Int where 0 <= it <= whole_text.size
-
-// The keys should have left `whole_text` on the number line, with this many tabs at `gap`.
-fn expect_refused_if_split(keys: Str, gap: Place?, tabs: Size = 1) {
-  if gap is some(at) and 0 < at < whole_text.size {
-    expect_refused(keys, kept: whole_text[..at] + "\t".repeat(tabs) + whole_text[at..])
-  } else {
-    expect Screen.after("{keys}\r").text == Screen.after("{whole_text}\r").text
-  }
-}
-
-test "a pasted tab or line break is refused just when it has text on both sides" (
-  places: [Place; 3],
-) {
-  set_time_limit(120s)
-  [from, at, to] = places.sorted() else panic("there are three")
-  gap = each("\t", "\n", "\r", "\r\n")
-  (before, after) = (whole_text[..from], whole_text[to..])
-  pasted = paste("{whole_text[from..at]}{gap}{whole_text[at..to]}")
-  keys = each(
-    "{before}{pasted}{after}",
-    "{before}{after}{left.repeat(after.size)}{pasted}",
-    "{pasted}{after}{home}{before}",
-  )
-
-  is_dropped = at == to and gap != "\t"
-  expect_refused_if_split(keys, if is_dropped { none } else { at })
-}
-
-test "a paste that opens the number line loses the spaces at its ends, but keeps a tab" {
-  expect Screen.after("{paste(" 1 \n")}e3").text == Screen.after("1e3").text
-  expect_refused("{paste("1\t")}500", kept: "1\t500")
-}
-
-test "two cells are refused if the Tab or the line feed between them arrives as a key" {
-  expect_refused(each("1\t500", "1\n500"), kept: "1\t500")
-  expect_refused("0.5\t-0.25", kept: "0.5\t-0.25")
-}
-
-test "a Tab or a line feed does no harm at either end of a number" {
-  expect Screen.after(each("\t0.5\t\r", "0.5\n\r")).bits() == 0x3fe0_0000_0000_0000
-}
-
-test "a Tab or a line feed does nothing while the number line is closed" {
-  expect Screen.after("5e-324\r{each("\t", "\n")}").text == Screen.after("5e-324\r").text
-}
-
-test "a typed Tab or line feed is refused just when it has text on both sides" {
-  at = each(0..=whole_text.size)
-  (before, gap, after) = (whole_text[..at], each("\t", "\n", "\n\t"), whole_text[at..])
-  keys = each(
-    "{before}{gap}{after}",
-    "{whole_text}{left.repeat(after.size)}{gap}",
-    "{paste(before)}{gap}{paste(after)}",
-  )
-  expect_refused_if_split(keys, at, tabs: gap.size)
 }
