@@ -66,6 +66,16 @@ test "a double's pattern is rounded in single precision, and p brings all of it 
   expect screen.text.contains("0x3ff0000010000000")
 }
 
+test "a double's pattern may overflow in single precision, and p still brings it back" {
+  var screen = Screen.after("p0x7fefffffffffffff\r")
+  expect screen.bits() == 0x7f80_0000 and screen.line("Error").summary == "infinite"
+  screen.press(down)
+  expect screen.bits() == 0x7f7f_ffff
+  expect screen.line("Error").summary == "-1.797…e308: the stored value is below what was typed"
+  screen.press("{up}p")
+  expect screen.bits() == 0x7fef_ffff_ffff_ffff
+}
+
 test "a pattern may be a zero, an infinity or a subnormal" {
   (keys, bits, name, digits) = each(
     ("0x80000000\r", "0x8000000000000000 ", "negative zero", "-0"),
@@ -206,6 +216,14 @@ test "a stored zero has a sign, and an unrounded one has none" {
   expect screen.bits() == if text == "1-1" { 0 } else { 1 << 63 }
   expect screen.line("Unrounded") == Reading { label: "Unrounded", digits: "0" }
   expect screen.line("Error") == Reading { label: "Error", summary: equals_unrounded }
+}
+
+test "a result that's zero only once it's rounded still has an error" {
+  screen = Screen.after("p1e-400*-1\r")
+  expect screen.bits() == 0x8000_0000 and screen.line("Unrounded").summary == "-1e-400"
+  expect screen.line("Error").summary == "1e-400: the stored value is above the unrounded result"
+  expect screen.stages() == ["1e-400: rounded down by 1e-400", "-1: exact", "#1 * #2: exact"]
+  expect ["#1", "#2", "#3"].map(label => screen.line(label).digits) == ["0", "-1", "-0"]
 }
 
 test "an invalid operation gives the NaN that's typed as nan, and a minus flips its sign" {

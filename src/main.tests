@@ -3,6 +3,7 @@ import sockets { FakeSignals }
 import system { FakeEnv, FakeLog, FakeStdin, FakeStdout }
 import unix { FakeTerminal }
 import extra/tui
+import ./screens { escape, home }
 
 with Env = FakeEnv.new(),
   Log = FakeLog.new(),
@@ -38,13 +39,11 @@ test "it says so if there's no terminal" {
   expect main() == 1 and Log.lines.any(line => line.contains("can't use the terminal"))
 }
 
-const escape = "\x1b"
-
 fn alt(key: Str) -> Text { escape + key }
 
 // Sends each burst of keys a second after the one before, and then Ctrl-C, which has to be what
 // ends the program. Returns what was last on the screen.
-fn screen_after(bursts: [Text]) -> Text {
+fn drawn_by_main(bursts: [Text]) -> Text {
   for at, keys in bursts { Stdin.after(1s * (at + 1), keys) }
   Stdin.after(1s * (bursts.size + 1), "\x03")
   expect main() == 130
@@ -57,23 +56,29 @@ fn screen_after(bursts: [Text]) -> Text {
 
 test "Alt-B goes back a word" {
   run_as_written()
-  screen = screen_after(["0.1+0.2*7", alt("b"), "3\r"])
+  screen = drawn_by_main(["0.1+0.2*7", alt("b"), "3\r"])
   expect screen.contains("0x401e000000000000") and screen.contains("Typed        0.1+0.2*37")
 }
 
 test "Alt-F goes forward a word" {
   run_as_written()
-  expect screen_after(["1+7", alt("b"), alt("f"), "3\r"]).contains("0x4052800000000000")
+  expect drawn_by_main(["1+7", alt("b"), alt("f"), "3\r"]).contains("0x4052800000000000")
+}
+
+test "Alt-D deletes the word after the cursor" {
+  run_as_written()
+  screen = drawn_by_main(["12+7", home, alt("d"), "3\r"])
+  expect screen.contains("0x4024000000000000") and screen.contains("Typed        3+7 ")
 }
 
 test "Alt-Q neither drops the number line nor quits" {
   run_as_written()
-  expect screen_after(["1+7", alt("q"), "\r"]).contains("0x4020000000000000")
+  expect drawn_by_main(["1+7", alt("q"), "\r"]).contains("0x4020000000000000")
 }
 
 test "Esc alone drops the number line" {
   run_as_written()
-  expect screen_after(["1+7", escape, "3\r"]).contains("0x4008000000000000")
+  expect drawn_by_main(["1+7", escape, "3\r"]).contains("0x4008000000000000")
 }
 
 const letters = "abcdefghijklmnopqrstuvwxyzABCDEFGHIJKLMNOPQRSTUVWXYZé"
@@ -81,13 +86,13 @@ const letters = "abcdefghijklmnopqrstuvwxyzABCDEFGHIJKLMNOPQRSTUVWXYZé"
 test "Alt with a letter keeps what's on the number line" {
   run_as_written()
   letter = each(letters.char_list())
-  expect screen_after(["1+7", alt("{letter}")]).lines()[0] == " Number: 1+7"
+  expect drawn_by_main(["1+7", alt("{letter}")]).lines()[0] == " Number: 1+7"
 }
 
 test "Alt with a letter does nothing while the number line is closed" {
   run_as_written()
   letter = each(letters.char_list())
-  screen = screen_after(["5e-324\r", alt("{letter}")])
+  screen = drawn_by_main(["5e-324\r", alt("{letter}")])
   expect screen.starts_with(" Type a number") and screen.contains("Exact value")
   expect screen.contains("double precision, 0x0000000000000001")
 }
@@ -95,6 +100,6 @@ test "Alt with a letter does nothing while the number line is closed" {
 test "Alt with Backspace or another key never closes the number line" {
   run_as_written()
   key = each("\x7f", "\x08", "3", " ", "\t", "\r")
-  expect screen_after(["1+7", alt(key)]).lines()[0]
+  expect drawn_by_main(["1+7", alt(key)]).lines()[0]
     == if key == "\x7f" { " Number: 1+" } else { " Number: 1+7" }
 }

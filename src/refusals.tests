@@ -1,11 +1,27 @@
 // Which texts are refused, and what each refusal says.
-import ./screens { Screen, backspace, expect_refused, home, paste }
+import ./screens { Screen, backspace, expect_refused, home, left, paste }
+
+fn ones(count: Size) -> Text { "1" + "+1".repeat(count - 1) }
 
 test "a mistake is refused, and can be corrected" {
   expect_refused("1q", kept: "1q")
   expect not Screen.after("1q\r{backspace}").text.contains("That isn't a number")
   expect Screen.after("1q\r{backspace}\r").text == Screen.after("1\r").text
 }
+
+test "a refusal stays until the text changes" {
+  expect_refused("1\t2", kept: "1\t2")
+  var screen = Screen.after("1\t2\r")
+  refused = screen.text
+  screen.press(left)
+  expect screen.text == refused
+  screen.press(backspace)
+  expect screen.text == Screen.after("12").text and screen.text.lines()[0] == " Number: 12"
+  screen.press("\r")
+  expect screen.bits() == 0x4028_0000_0000_0000
+}
+
+test "an empty number line is refused, and stays open" { expect_refused("1{backspace}", kept: "") }
 
 test "a typographic minus or a decimal comma is refused, and not dropped" {
   text = each("−1.5", ",5")
@@ -42,8 +58,6 @@ test "a malformed calculation is refused, and leaves the value alone" {
   text = each("1+", "(1+2", "2(3)", "1**2", "--1", "1 2")
   expect_refused(text, kept: text)
 }
-
-fn ones(count: Size) -> Text { "1" + "+1".repeat(count - 1) }
 
 test "a calculation that's over a limit is refused, with the limit named" {
   (text, limit) = each(

@@ -78,6 +78,13 @@ test "a new number is shown from the top" {
   expect Screen.after("5e-324\r{page_down}1e-300\r").text == Screen.after("1e-300\r").text
 }
 
+test "the decimals scroll while a number is typed, until it's stored" {
+  var screen = Screen.after("5e-324\r1{page_down}2")
+  expect not screen.text.contains("Exact value") and screen.text.lines()[0] == " Number: 12"
+  screen.press("\r")
+  expect screen.bits() == 0x4028_0000_0000_0000 and screen.text.contains("Exact value")
+}
+
 test "on a small screen, storing a number brings its bits back into view" {
   var screen = Screen.after("", size: (80, 10))
   screen.press(page_down)

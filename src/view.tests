@@ -28,6 +28,16 @@ test "the hint and the refusal each show a pattern, and fit in a row of 80 colum
     == "That isn't a number. Try 0.1, -2.5e-7, 0x3f800000, inf, nan or 0.1+0.2."
 }
 
+test "the last row lists the keys, and fewer of them on a small screen" {
+  (rows, keys, help) = each(
+    (24, "", "←→ move  Space flip  ↑↓ step  p precision  j k PgUp PgDn scroll  q quit"),
+    (24, "1", "Enter store the number  Esc cancel"),
+    (10, "", "j k scroll  q quit"),
+    (10, "1", "Esc cancel"),
+  )
+  expect Screen.after(keys, size: (80, rows)).text.lines()[rows - 1].trim() == help
+}
+
 test "Space flips the bit that the cursor has moved to" {
   expect Screen.after(" ").text.contains("0xbfb999999999999a")
   expect Screen.after("{right} ").text.contains("0x7fb999999999999a")
@@ -39,6 +49,12 @@ test "the screen shows the bit that the cursor has moved to" {
   expect Screen.after("").text.contains("bit 63:")
   expect Screen.after("{end}{left}").text.contains("bit 1:")
   expect Screen.after("{right}{right}p").text.contains("bit 29:")
+}
+
+test "storing a number leaves the cursor where it was" {
+  screen = Screen.after("{end}2\r ")
+  expect screen.bits() == 0x4000_0000_0000_0001 and screen.text.contains("bit 0: worth 2^-51")
+  expect screen.line("Error").summary == "4.440…e-16: the stored value is above what was typed"
 }
 
 test "Up and Down step to the neighbors" {
