@@ -1,6 +1,6 @@
-import ./samples { double, lone, on_machine, single }
+import ./samples { as_f64, double, lone, single }
 
-fn on_the_machine(operator: Operator, left: Float, right: Float) -> Float {
+fn machine_result(operator: Operator, left: Float, right: Float) -> Float {
   if left.precision == :single {
     (a, b) = (F32.from_bits(u32(left.bits())), F32.from_bits(u32(right.bits())))
     answer = match operator {
@@ -13,7 +13,7 @@ fn on_the_machine(operator: Operator, left: Float, right: Float) -> Float {
     return single(if answer.is_nan() { 0x7fc0_0000 } else { answer.bits() })
   }
 
-  (a, b) = (on_machine(left), on_machine(right))
+  (a, b) = (as_f64(left), as_f64(right))
   answer = match operator {
     :add => a + b
     :subtract => a - b
@@ -24,9 +24,9 @@ fn on_the_machine(operator: Operator, left: Float, right: Float) -> Float {
   double(if answer.is_nan() { 0x7ff8_0000_0000_0000 } else { answer.bits() })
 }
 
-fn expect_as_on_the_machine(left: Float, right: Float) {
+fn expect_machine_results(left: Float, right: Float) {
   for operator in Operator.all {
-    expect operate(operator, left, right).value == on_the_machine(operator, left, right)
+    expect operate(operator, left, right).value == machine_result(operator, left, right)
   }
 }
 
@@ -54,13 +54,13 @@ fn landmarks(precision: Precision) -> List<Float> {
 test "each operation gives the machine's bits, at the edges of both precisions" {
   values = landmarks(each(Precision.all))
   for left in values {
-    for right in values { expect_as_on_the_machine(left, right) }
+    for right in values { expect_machine_results(left, right) }
   }
 }
 
 test "each operation gives the machine's bits, for any two patterns" (a: u64, b: u64) {
-  expect_as_on_the_machine(double(a), double(b))
-  expect_as_on_the_machine(single(u32.wrap(a)), single(u32.wrap(b)))
+  expect_machine_results(double(a), double(b))
+  expect_machine_results(single(u32.wrap(a)), single(u32.wrap(b)))
 }
 
 test "each operation gives the machine's bits, for two values of a similar size" (
@@ -74,7 +74,7 @@ test "each operation gives the machine's bits, for two values of a similar size"
     fraction: Int(fraction % u64(left.precision.hidden_bit())),
   }
 
-  expect_as_on_the_machine(left, right)
+  expect_machine_results(left, right)
 }
 
 fn described(verdict: Verdict) -> Text {

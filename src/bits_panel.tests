@@ -1,5 +1,5 @@
 import ./float { Precision }
-import ./samples { double, on_machine, single }
+import ./samples { as_f64, double, single }
 
 fn draw(value: Float, cursor: Size, columns: Int = 80) -> tui.Frame {
   var session = ui.Session.new((columns, 12))
@@ -99,10 +99,6 @@ test "the bit under the cursor is explained" {
   expect captions(single(0x7fc0_0000), 21).2 == "bit 21: part of a NaN's payload"
 }
 
-test "an infinity's bits aren't called a NaN's" {
-  expect not captions(single(0x7f80_0000), each(0, 22)).2.contains("a NaN's")
-}
-
 test "what's said of a fraction's bit is true, in every kind of pattern" (drawn: Float, at: u8) {
   precision = drawn.precision
   value = Float {
@@ -116,7 +112,7 @@ test "what's said of a fraction's bit is true, in every kind of pattern" (drawn:
   role = role_of_bit(value, bit)
   if value.is_finite() {
     worth = role.trim_prefix("worth 2^").to_float().map(power => F64(2).pow(power))
-    expect worth == (on_machine(flipped) - on_machine(value)).abs()
+    expect worth == (as_f64(flipped) - as_f64(value)).abs()
   } else if value.is_nan() {
     changes_quiet = (value.kind() == :quiet_nan) != (flipped.kind() == :quiet_nan)
     expect role == if changes_quiet { "a NaN's quiet bit" } else { "part of a NaN's payload" }

@@ -1,4 +1,4 @@
-import ./samples { double, single }
+import ./samples { double, machine_neighbor, single }
 
 test "a step crosses from one exponent to the next" {
   expect neighbor(single(0x3f7f_ffff), :up) == single(0x3f80_0000)
@@ -33,9 +33,5 @@ test "a NaN has no neighbors" {
 
 test "neighbors are the machine's own" (value: Float, direction: Direction) {
   next = neighbor(value, direction) else return
-  far = if direction == :up { F32.infinity() } else { -F32.infinity() }
-  expect next.bits() == match value.precision {
-    :single => u64(F32.from_bits(u32(value.bits())).nextafter(far).bits())
-    :double => F64.from_bits(value.bits()).nextafter(F64(far)).bits()
-  }
+  expect next == machine_neighbor(value, direction)
 }

@@ -1,5 +1,5 @@
 import ./float { Precision }
-import ./samples { double, entry, labeled, lone, on_machine, single }
+import ./samples { as_f64, double, entry, labeled, lone, machine_neighbor, single }
 
 fn summaries(stored: Float, typed: Str) -> List<Text> {
   readings(stored, entry(typed)).map(reading => "{reading.label}: {reading.summary}")
@@ -101,17 +101,9 @@ test "a large gap is a positive power of two" {
   expect summaries(single(0x7f7f_ffff), "1").has("Gap down: 2.028…e31 = 2^104")
 }
 
-fn machine_neighbor(value: Float, direction: Direction) -> F64 {
-  far = if direction == :up { F32.infinity() } else { -F32.infinity() }
-  match value.precision {
-    :single => F64(F32.from_bits(u32(value.bits())).nextafter(far))
-    :double => F64.from_bits(value.bits()).nextafter(F64(far))
-  }
-}
-
 test "each line has the number that the machine works out" (value: Float) {
   direction = each(Direction.all)
-  (here, next) = (on_machine(value), machine_neighbor(value, direction))
+  (here, next) = (as_f64(value), as_f64(machine_neighbor(value, direction)))
   if not (here.is_finite() and next.is_finite()) { return }
 
   all = readings(value, entry("0"))

@@ -3,6 +3,7 @@ import ./calculation { Calculation }
 import ./decimals { BigDecimal }
 import ./entries { Entry }
 import ./float { Float }
+import ./neighbors { Direction }
 import ./report { Reading }
 import ./typed { Typed }
 
@@ -20,10 +21,19 @@ pub fn parsed(text: Str) -> Calculation {
 }
 
 // A double holds any single exactly.
-pub fn on_machine(value: Float) -> F64 {
+pub fn as_f64(value: Float) -> F64 {
   match value.precision {
     :single => F64(F32.from_bits(u32(value.bits())))
     :double => F64.from_bits(value.bits())
+  }
+}
+
+// What the machine's own nextafter gives.
+pub fn machine_neighbor(value: Float, direction: Direction) -> Float {
+  far = if direction == :up { F32.infinity() } else { -F32.infinity() }
+  match value.precision {
+    :single => single(F32.from_bits(u32(value.bits())).nextafter(far).bits())
+    :double => double(F64.from_bits(value.bits()).nextafter(F64(far)).bits())
   }
 }
 
