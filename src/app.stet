@@ -18,7 +18,7 @@ pub type App {
   pub draft: Draft? = none,
 }
   // The readings are never out of date.
-  claim @readings == report.readings(@inspector.stored, @inspector.typed)
+  claim @readings == report.readings(@inspector.stored, @inspector.entry)
 
 pub data Draft { editor: Editor, refusal: Refusal? = none }
 
@@ -29,13 +29,13 @@ pub type Action = enter(Entry) | move_cursor(i8) | flip | step(Direction) | swit
 
 pub fn App.new() -> App {
   inspector = Inspector.new(entries.parse(first_number) else panic("it's a number"))
-  App { inspector, readings: report.readings(inspector.stored, inspector.typed) }
+  App { inspector, readings: report.readings(inspector.stored, inspector.entry) }
 }
 
 pub fn App.apply(edit self, action: Action) {
   spec before = old @inspector
   claim match action {
-    :enter(entry) => @inspector.typed == entry and @inspector.edited is none
+    :enter(entry) => @inspector.entry == entry and @inspector.edited is none
     :move_cursor(_) => @inspector.stored == before.stored and @inspector.edited == before.edited
     :flip => @inspector.has_moved_to(before.stored.flipped(before.cursor))
     :step(direction) => match neighbor(before.stored, direction) {
@@ -45,9 +45,9 @@ pub fn App.apply(edit self, action: Action) {
     :switch_precision => @inspector.edited == before.edited
   }
 
-  // Only a switch changes the precision, and only an entry changes what was typed.
+  // Only a switch changes the precision, and only entering changes the entry.
   claim (@inspector.stored.precision != before.stored.precision) == (action is :switch_precision)
-  claim action is :enter(_) or @inspector.typed == before.typed
+  claim action is :enter(_) or @inspector.entry == before.entry
 
   match action {
     :enter(entry) => @inspector.enter(entry)
@@ -57,7 +57,7 @@ pub fn App.apply(edit self, action: Action) {
     :switch_precision => @inspector.switch_precision()
   }
 
-  @readings = report.readings(@inspector.stored, @inspector.typed)
+  @readings = report.readings(@inspector.stored, @inspector.entry)
 }
 
 // A draft that's refused stays open, to be corrected.
@@ -65,7 +65,7 @@ pub fn App.submit_draft(edit self) {
   claim if old @draft is some(submitted) {
     match entries.parse(submitted.editor.text()) {
       some(wanted) =>
-        @draft is none and @inspector.typed == wanted and wanted.lands_on(@inspector.stored)
+        @draft is none and @inspector.entry == wanted and wanted.lands_on(@inspector.stored)
       none => @draft is some(kept)
         and kept.editor.text() == submitted.editor.text()
         and @inspector == old @inspector

@@ -85,7 +85,7 @@ test "after any keys, flipping back the last bit that differs undoes the edit" (
   for action in actions { inspector.act(action) }
 
   var retyped = copy inspector
-  retyped.enter(inspector.typed)
+  retyped.enter(inspector.entry)
   for bit in 0..inspector.stored.precision.width() {
     if inspector.stored.has_bit(bit) == retyped.stored.has_bit(bit) { continue }
     inspector.move_cursor(i8(bit - inspector.cursor))

@@ -130,5 +130,5 @@ test "any keys can be pressed on a screen of any size" (
 
   screen.press("")
   app = screen.app
-  expect app.readings == report.readings(app.inspector.stored, app.inspector.typed)
+  expect app.readings == report.readings(app.inspector.stored, app.inspector.entry)
 }
