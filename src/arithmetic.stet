@@ -4,9 +4,9 @@ import ./float { Float, Precision }
 import ./fractions { Fraction, of_float }
 import ./ieee
 import ./neighbors { Direction, neighbor }
+import ./numbers { Number }
 import ./ratios { Ratio }
 import ./rounding
-import ./typed { Typed }
 
 pub table Operator | symbol: Str {
   add              | "+"
@@ -40,11 +40,11 @@ pub type Verdict =
 pub data Outcome { value: Float, verdict: Verdict }
 
 // The number's exponent has to be small enough to multiply out.
-pub fn store(typed: Typed, precision: Precision) -> Outcome {
-  claim result.value.precision == precision and ieee.is_stored(typed, result)
+pub fn store(number: Number, precision: Precision) -> Outcome {
+  claim result.value.precision == precision and ieee.is_stored(number, result)
 
-  value = typed.stored_in(precision)
-  wanted = typed.as_ratio() else return Outcome { value, verdict: :exact }
+  value = number.stored_in(precision)
+  wanted = number.as_ratio() else return Outcome { value, verdict: :exact }
   Outcome { value, verdict: judge(value, wanted) }
 }
 

@@ -1,12 +1,12 @@
 // Reads a calculation such as 0.1 + 0.2 into its stages.
 import ./arithmetic { Operator }
 import ./decimals
+import ./numbers { Number }
 import ./patterns
-import ./typed { Typed }
 
 // An operand is the position of an earlier stage.
 pub type Stage =
-  | number(text: Text, Typed)
+  | number(text: Text, Number)
   | negation(operand: Size)
   | operation(left: Size, Operator, right: Size)
 
@@ -69,17 +69,17 @@ fn ends_in_exponent_marker(word: [u8]) -> Bool {
 // The text may be malformed, or huge, so this reads no number's value.
 fn exceeded_limits(text: Str) -> List<Limit> {
   trimmed = text.trim()
-  var rest = trimmed.bytes, numbers = 0, has_large_exponent = false
+  var rest = trimmed.bytes, number_count = 0, has_large_exponent = false
   while not rest.is_empty() {
     word = rest[..word_size(rest)]
     rest = rest[max(word.size, 1)..]
     if not looks_like_number(word) { continue }
-    numbers += 1
+    number_count += 1
     if is_exponent_too_large(word) { has_large_exponent = true }
   }
 
   Limit.all.filter(limit => match limit {
-    :numbers => numbers > limit.most
+    :numbers => number_count > limit.most
     :characters => trimmed.char_count() > limit.most
     :exponent => has_large_exponent
   })
@@ -145,7 +145,7 @@ fn Parser.read_operand(edit self) -> Size? {
 fn Parser.read_number(edit self) -> Size? {
   (_, unsigned) = decimals.split_sign(@rest)
   text = @rest.first_bytes(@rest.size - unsigned.size + word_size(unsigned))
-  number = try typed.parse(text)
+  number = try numbers.parse(text)
   @rest = @rest[text.size..]
   @push(:number(text, number))
 }

@@ -1,4 +1,4 @@
-import ./samples { number }
+import ./samples { decimal }
 
 test "a number is read in any of its usual forms, and written plainly" {
   (typed, written) = each(
@@ -16,7 +16,7 @@ test "a number is read in any of its usual forms, and written plainly" {
     ("0e99", "0"),
     ("-0.00", "-0"),
   )
-  expect number(typed).in_full() == written
+  expect decimal(typed).in_full() == written
 }
 
 test "anything else is refused" {
@@ -45,26 +45,26 @@ test "anything else is refused" {
 }
 
 test "a number that's far out of any float's range keeps its exponent" {
-  expect number("1e2000").in_full() == "1" + "0".repeat(2000)
-  expect number("1e2001").in_full() == "1e2001"
-  expect number("1e-2000").in_full() == "0." + "0".repeat(1999) + "1"
-  expect number("1e-2001").in_full() == "1e-2001"
-  expect number("-12.50e-99999999999999999999").in_full() == "-1.25e-99999999999999999998"
+  expect decimal("1e2000").in_full() == "1" + "0".repeat(2000)
+  expect decimal("1e2001").in_full() == "1e2001"
+  expect decimal("1e-2000").in_full() == "0." + "0".repeat(1999) + "1"
+  expect decimal("1e-2001").in_full() == "1e-2001"
+  expect decimal("-12.50e-99999999999999999999").in_full() == "-1.25e-99999999999999999998"
 }
 
 test "there's no limit on the digits" {
   long = "1." + "23".repeat(5_000)
-  expect number(long).in_full() == long
+  expect decimal(long).in_full() == long
 }
 
 test "a brief number is cut off and says so" {
-  expect number("0.00199999").in_brief(4) == "1.999…e-3"
-  expect number("-1999").in_brief(4) == "-1.999e3"
-  expect number("500").in_brief(4) == "5e2"
+  expect decimal("0.00199999").in_brief(4) == "1.999…e-3"
+  expect decimal("-1999").in_brief(4) == "-1.999e3"
+  expect decimal("500").in_brief(4) == "5e2"
 }
 
 test "what's written is the same number" (digits: u64, exponent: i8) {
-  written = number(number("{digits}e{exponent}").in_full())
+  written = decimal(decimal("{digits}e{exponent}").in_full())
   places = 0 - (written.exponent.to_int() else panic("the exponent is small"))
   ten = Nat.from_u64(10)
   expect written.digits.mul(ten.pow(200 - places))
@@ -72,7 +72,7 @@ test "what's written is the same number" (digits: u64, exponent: i8) {
 }
 
 fn difference(left: Str, right: Str) -> Text? {
-  number(left).minus(number(right)).map(found => found.in_full())
+  decimal(left).minus(decimal(right)).map(found => found.in_full())
 }
 
 test "subtraction is exact" {

@@ -1,15 +1,15 @@
 // What the user can enter: a lone number, or a calculation.
 import ./calculation { Calculation }
 import ./float { Float, Precision }
+import ./numbers { Number }
 import ./patterns
-import ./typed { Typed }
 import ./working
 
-pub type Entry = lone(Typed) | calculation(Calculation)
+pub type Entry = lone(Number) | calculation(Calculation)
 
 pub fn parse(text: Str) -> Entry? {
   // A lone number is never taken for a calculation, so it has no limits.
-  claim match typed.parse(text) {
+  claim match numbers.parse(text) {
     some(number) => result == Entry.lone(number)
     none => match calculation.parse(text) {
       some(parsed) => result == Entry.calculation(parsed)
@@ -17,7 +17,7 @@ pub fn parse(text: Str) -> Entry? {
     }
   }
 
-  if typed.parse(text) is some(number) { return Entry.lone(number) }
+  if numbers.parse(text) is some(number) { return Entry.lone(number) }
   Entry.calculation(try calculation.parse(text))
 }
 

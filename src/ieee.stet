@@ -5,11 +5,11 @@ import ./arithmetic { Operator, Outcome }
 import ./float { Float }
 import ./fractions { Fraction, of_float }
 import ./neighbors { Direction, neighbor }
+import ./numbers { Number }
 import ./rounding { is_nearest }
-import ./typed { Typed }
 
-pub spec fn is_stored(typed: Typed, outcome: Outcome) -> Bool {
-  typed.lands_on(outcome.value) and match typed.as_fraction() {
+pub spec fn is_stored(number: Number, outcome: Outcome) -> Bool {
+  number.lands_on(outcome.value) and match number.as_fraction() {
     some(wanted) => is_true_of(outcome, wanted)
     none => outcome.verdict is :exact
   }
@@ -21,7 +21,7 @@ pub spec fn is_negation(operand: Float, outcome: Outcome) -> Bool {
 
 pub spec fn is_operation(operator: Operator, left: Float, right: Float, outcome: Outcome) -> Bool {
   (value, verdict) = (outcome.value, outcome.verdict)
-  is_plain_nan = Typed.nan(false).lands_on(value)
+  is_plain_nan = Number.nan(false).lands_on(value)
   if is_invalid(operator, left, right) { return is_plain_nan and verdict is :invalid }
   if left.is_nan() or right.is_nan() { return is_plain_nan and verdict is :exact }
   if value.is_negative != is_negative(operator, left, right) { return false }

@@ -1,7 +1,7 @@
-import ./samples { number }
+import ./samples { decimal }
 
 fn ratio(top: Str, bottom: Str) -> Ratio {
-  from_decimal(number(top)).divided_by(from_decimal(number(bottom))) else panic("the bottom is 0")
+  from_decimal(decimal(top)).divided_by(from_decimal(decimal(bottom))) else panic("the bottom is 0")
 }
 
 test "sums, differences, products and quotients are exact" {
@@ -46,7 +46,7 @@ test "a decimal is written the same after it's multiplied and divided" (
   factor: Int,
 ) {
   if factor == 0 { return }
-  (decimal, by) = (number("{digits}e{exponent}"), from_decimal(number("{factor}")))
+  (decimal, by) = (decimal("{digits}e{exponent}"), from_decimal(decimal("{factor}")))
   back = from_decimal(decimal).times(by).divided_by(by) else panic("the factor isn't 0")
   expect back.in_full() == decimal.in_full()
   expect back.in_brief(4) == decimal.in_brief(4) and back.in_brief(18) == decimal.in_brief(18)

@@ -6,9 +6,9 @@ import ./entries { Entry }
 import ./exact
 import ./float { Float }
 import ./neighbors { Direction, neighbor }
+import ./numbers { Number }
 import ./numerals { spells }
 import ./patterns
-import ./typed { Typed }
 
 // `summary` is a short line. `digits` is the number in full, of any length. Either may be empty.
 pub data Reading { label: Text, summary: Text = "", digits: Text = "" }
@@ -48,7 +48,7 @@ pub fn readings(stored: Float, entry: Entry) -> List<Reading> {
 
 fn entry_readings(stored: Float, entry: Entry) -> List<Reading> {
   match entry {
-    :lone(typed) => [typed_reading(typed), error_reading(stored, typed)]
+    :lone(number) => [typed_reading(number), error_reading(stored, number)]
     :calculation(calculation) => calculation_report.readings(stored, calculation)
   }
 }
@@ -56,20 +56,20 @@ fn entry_readings(stored: Float, entry: Entry) -> List<Reading> {
 fn value_reading(label: Str, value: Float) -> Reading {
   claim result.label == label and shows_value(result.digits, value)
 
-  number = exact.value_of(value) else return Reading { label, summary: value.name() }
+  decimal = exact.value_of(value) else return Reading { label, summary: value.name() }
   summary = if value.kind() == :zero {
     value.name()
   } else {
-    "{number.in_brief(value_digits)}, a {value.name()}"
+    "{decimal.in_brief(value_digits)}, a {value.name()}"
   }
 
-  Reading { label, summary, digits: number.in_full() }
+  Reading { label, summary, digits: decimal.in_full() }
 }
 
-fn typed_reading(typed: Typed) -> Reading {
+fn typed_reading(number: Number) -> Reading {
   label = "Typed"
-  digits = match typed {
-    :number(number) => number.in_full()
+  digits = match number {
+    :decimal(decimal) => decimal.in_full()
     :infinity(is_negative) => if is_negative { "-infinity" } else { "infinity" }
     :nan(is_negative) => if is_negative { "-NaN" } else { "NaN" }
     :pattern(pattern) => return Reading {
@@ -85,7 +85,7 @@ fn typed_reading(typed: Typed) -> Reading {
 pub fn digits_or_name(value: Float) -> Text {
   claim shows_digits_or_name(result, value)
 
-  if exact.value_of(value) is some(number) { number.in_full() } else { value.name() }
+  if exact.value_of(value) is some(decimal) { decimal.in_full() } else { value.name() }
 }
 
 const error_label = "Error"
@@ -93,16 +93,16 @@ const no_error = "none: the stored value is exactly what was typed"
 const other_zero = "none: both are zero, but their signs differ"
 pub const nan_error = "undefined: a NaN has no distance from anything"
 
-fn error_reading(stored: Float, typed: Typed) -> Reading {
-  claim result.label == "Error" and shows_error(result.digits, stored, typed)
-  claim tells_side(result.summary, stored, typed)
-  claim tells_if_same(result.summary, stored, typed)
+fn error_reading(stored: Float, number: Number) -> Reading {
+  claim result.label == "Error" and shows_error(result.digits, stored, number)
+  claim tells_side(result.summary, stored, number)
+  claim tells_if_same(result.summary, stored, number)
 
   if stored.is_nan() { return Reading { label: error_label, summary: nan_error } }
 
-  wanted = typed.as_decimal() else {
+  wanted = number.as_decimal() else {
     // An infinity or a NaN was typed, and it stays one in either precision.
-    landed = typed.stored_in(stored.precision)
+    landed = number.stored_in(stored.precision)
     summary = if landed.is_nan() {
       nan_error
     } else if landed == stored {
@@ -114,20 +114,20 @@ fn error_reading(stored: Float, typed: Typed) -> Reading {
     return Reading { label: error_label, summary }
   }
 
-  number = exact.value_of(stored) else return Reading { label: error_label, summary: "infinite" }
-  finite_error_reading(number, wanted)
+  decimal = exact.value_of(stored) else return Reading { label: error_label, summary: "infinite" }
+  finite_error_reading(decimal, wanted)
 }
 
-fn finite_error_reading(stored: BigDecimal, typed: BigDecimal) -> Reading {
-  error = stored.minus(typed) else return Reading {
+fn finite_error_reading(stored: BigDecimal, wanted: BigDecimal) -> Reading {
+  error = stored.minus(wanted) else return Reading {
     label: error_label,
     summary: "stored - typed, too far apart in size to write as one number",
-    digits: "{stored.in_full()} - ({typed.in_full()})",
+    digits: "{stored.in_full()} - ({wanted.in_full()})",
   }
 
   if error.digits.is_zero() {
     // Only two zeros can be equal and have different signs.
-    summary = if stored.is_negative == typed.is_negative { no_error } else { other_zero }
+    summary = if stored.is_negative == wanted.is_negative { no_error } else { other_zero }
     return Reading { label: error_label, summary }
   }
 
@@ -168,12 +168,12 @@ fn gap_reading(stored: Float, direction: Direction) -> Reading {
 spec fn has_right_digits(reading: Reading, stored: Float, entry: Entry) -> Bool {
   match reading.label {
     "Exact value" => shows_value(reading.digits, stored)
-    "Typed" => entry is :lone(typed) and match typed {
-      :number(wanted) => spells(reading.digits, wanted)
+    "Typed" => entry is :lone(number) and match number {
+      :decimal(wanted) => spells(reading.digits, wanted)
       :pattern(pattern) => shows_digits_or_name(reading.digits, pattern)
-      else => typed.is_written(reading.digits.lower_ascii())
+      else => number.is_written(reading.digits.lower_ascii())
     }
-    "Error" => entry is :lone(typed) and shows_error(reading.digits, stored, typed)
+    "Error" => entry is :lone(number) and shows_error(reading.digits, stored, number)
     "Next up" => shows_value(reading.digits, neighbor(stored, :up))
     "Next down" => shows_value(reading.digits, neighbor(stored, :down))
     "Gap up" => shows(reading.digits, exact.gap(stored, :up)?.size)
@@ -183,8 +183,8 @@ spec fn has_right_digits(reading: Reading, stored: Float, entry: Entry) -> Bool 
 }
 
 // Where there's no number, there are no digits.
-spec fn shows(digits: [u8], number: BigDecimal?) -> Bool {
-  if number is some(found) { spells(digits, found) } else { digits == "" }
+spec fn shows(digits: [u8], decimal: BigDecimal?) -> Bool {
+  if decimal is some(found) { spells(digits, found) } else { digits == "" }
 }
 
 spec fn shows_value(digits: [u8], value: Float?) -> Bool {
@@ -193,19 +193,19 @@ spec fn shows_value(digits: [u8], value: Float?) -> Bool {
 
 pub spec fn shows_digits_or_name(digits: [u8], value: Float) -> Bool {
   match exact.value_of(value) {
-    some(number) => spells(digits, number)
+    some(decimal) => spells(digits, decimal)
     none => digits == value.name()
   }
 }
 
-spec fn shows_error(digits: [u8], stored: Float, typed: Typed) -> Bool {
-  (some(number), some(wanted)) =
-    (exact.value_of(stored), typed.as_decimal()) else return digits == ""
-  match number.minus(wanted) {
+spec fn shows_error(digits: [u8], stored: Float, number: Number) -> Bool {
+  (some(decimal), some(wanted)) =
+    (exact.value_of(stored), number.as_decimal()) else return digits == ""
+  match decimal.minus(wanted) {
     some(error) => if error.digits.value() == 0 { digits == "" } else { spells(digits, error) }
     none => any left: Text {
       any right: Text {
-        digits == left + " - (" + right + ")" and spells(left, number) and spells(right, wanted)
+        digits == left + " - (" + right + ")" and spells(left, decimal) and spells(right, wanted)
       }
     }
   }
@@ -217,43 +217,43 @@ spec fn has_right_summary(reading: Reading, stored: Float, entry: Entry) -> Bool
   match reading.label {
     "Typed" if entry is :lone(:pattern(pattern)) => patterns.is_written(reading.summary, pattern)
       and reading.summary == reading.summary.lower_ascii()
-    "Error" => entry is :lone(typed)
-      and tells_side(reading.summary, stored, typed)
-      and tells_if_same(reading.summary, stored, typed)
+    "Error" => entry is :lone(number)
+      and tells_side(reading.summary, stored, number)
+      and tells_if_same(reading.summary, stored, number)
     "Gap up" => tells_power(reading.summary, exact.gap(stored, :up))
     "Gap down" => tells_power(reading.summary, exact.gap(stored, :down))
     else => true
   }
 }
 
-spec fn tells_side(summary: Str, stored: Float, typed: Typed) -> Bool {
-  (some(number), some(wanted)) = (exact.value_of(stored), typed.as_decimal()) else return true
-  error = number.minus(wanted) else return true
+spec fn tells_side(summary: Str, stored: Float, number: Number) -> Bool {
+  (some(decimal), some(wanted)) = (exact.value_of(stored), number.as_decimal()) else return true
+  error = decimal.minus(wanted) else return true
   if error.digits.value() == 0 { return summary.starts_with("none: ") }
   if error.is_negative { return summary.ends_with("is below what was typed") }
   summary.ends_with("is above what was typed")
 }
 
-spec fn tells_if_same(summary: Str, stored: Float, typed: Typed) -> Bool {
+spec fn tells_if_same(summary: Str, stored: Float, number: Number) -> Bool {
   (summary == "none: the stored value is exactly what was typed")
-      == has_same_value_and_sign(stored, typed)
+      == has_same_value_and_sign(stored, number)
     and (summary == "none: both are zero, but their signs differ")
-      == are_opposite_zeros(stored, typed)
+      == are_opposite_zeros(stored, number)
 }
 
-spec fn are_opposite_zeros(stored: Float, typed: Typed) -> Bool {
-  wanted = typed.as_decimal() else return false
+spec fn are_opposite_zeros(stored: Float, number: Number) -> Bool {
+  wanted = number.as_decimal() else return false
   wanted.digits.value() == 0 and stored.kind() == :zero and stored.is_negative != wanted.is_negative
 }
 
-spec fn has_same_value_and_sign(stored: Float, typed: Typed) -> Bool {
-  if typed.as_decimal() is some(wanted) {
+spec fn has_same_value_and_sign(stored: Float, number: Number) -> Bool {
+  if number.as_decimal() is some(wanted) {
     return stored.is_negative == wanted.is_negative
-      and exact.value_of(stored) is some(number)
-      and number.is_equal_to(wanted)
+      and exact.value_of(stored) is some(decimal)
+      and decimal.is_equal_to(wanted)
   }
 
-  stored.kind() == :infinity and match typed {
+  stored.kind() == :infinity and match number {
     :infinity(is_negative) => stored.is_negative == is_negative
     :pattern(pattern) => pattern.kind() == :infinity and stored.is_negative == pattern.is_negative
     else => false

@@ -1,9 +1,9 @@
 import ./exact
 import ./neighbors { neighbor }
-import ./samples { double, number, single }
+import ./samples { decimal, double, single }
 
-fn to_single(text: Str) -> Float { nearest(number(text), :single) }
-fn to_double(text: Str) -> Float { nearest(number(text), :double) }
+fn to_single(text: Str) -> Float { nearest(decimal(text), :single) }
+fn to_double(text: Str) -> Float { nearest(decimal(text), :double) }
 
 test "well-known numbers land where they should" {
   expect to_single("0.1") == single(0x3dcc_cccd)

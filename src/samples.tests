@@ -4,15 +4,15 @@ import ./decimals { BigDecimal }
 import ./entries { Entry }
 import ./float { Float }
 import ./neighbors { Direction }
+import ./numbers { Number }
 import ./report { Reading }
-import ./typed { Typed }
 
 pub fn single(bits: u32) -> Float { Float.from_bits(:single, bits) }
 pub fn double(bits: u64) -> Float { Float.from_bits(:double, bits) }
 
-pub fn number(text: Str) -> BigDecimal { decimals.parse(text) else panic("it isn't a number") }
+pub fn decimal(text: Str) -> BigDecimal { decimals.parse(text) else panic("it isn't a number") }
 
-pub fn lone(text: Str) -> Typed { typed.parse(text) else panic("it isn't a lone number") }
+pub fn lone(text: Str) -> Number { numbers.parse(text) else panic("it isn't a lone number") }
 
 pub fn entry(text: Str) -> Entry { entries.parse(text) else panic("it can't be typed") }
 

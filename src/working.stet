@@ -77,7 +77,7 @@ spec fn unrounded(stages: [Stage], at: Int) -> Fraction {
   decreases max(at, 0)
 
   match stages.get(at) {
-    some(:number(_, typed)) if typed.as_fraction() is some(number) => number
+    some(:number(_, number)) if number.as_fraction() is some(fraction) => fraction
     some(:negation(operand)) if operand < at => unrounded(stages, operand).negated()
     some(:operation(left, operator, right)) if left < at and right < at =>
       ieee.exactly(operator, unrounded(stages, left), unrounded(stages, right))
@@ -87,7 +87,7 @@ spec fn unrounded(stages: [Stage], at: Int) -> Fraction {
 
 spec fn is_defined(stages: [Stage], at: Int) -> Bool {
   match stages.get(at) {
-    some(:number(_, typed)) => typed.as_fraction() is not none
+    some(:number(_, number)) => number.as_fraction() is not none
     some(:operation(_, :divide, divisor)) => unrounded(stages, divisor).top != 0
     else => true
   }
