@@ -2,7 +2,7 @@
 import ./arithmetic { Operator }
 import ./decimals
 import ./numbers { Number }
-import ./patterns
+import ./words
 
 // An operand is the position of an earlier stage.
 pub type Stage =
@@ -45,25 +45,7 @@ pub fn parse(text: Str) -> Calculation? {
 
 // The limits that a refusal of this text names. A lone number has none, even if it's mistyped.
 pub fn broken_limits(text: Str) -> List<Limit> {
-  if looks_like_calculation(text.trim()) { exceeded_limits(text) } else { [] }
-}
-
-// Whether it has a parenthesis or an operator. A leading sign or an exponent's isn't an operator.
-fn looks_like_calculation(text: [u8]) -> Bool {
-  var rest = text[text.skip(0, signs)..]
-  loop {
-    word = rest[..rest.skip(0, word_characters)]
-    next = rest.get(word.size) else return false
-    if next is '(' | ')' | '*' | '/' { return true }
-    if signs.has(next) and not ends_in_exponent_marker(word) { return true }
-    rest = rest[word.size + 1..]
-  }
-}
-
-// A pattern's e is a digit, but a decimal with a stray x, such as 0x.5e, isn't a pattern.
-fn ends_in_exponent_marker(word: [u8]) -> Bool {
-  is_pattern = patterns.has_prefix(word) and word[2..].all(c => c.to_digit(16) is not none)
-  word.last() is some('e' | 'E') and not is_pattern
+  if words.has_operator_or_parenthesis(text.trim()) { exceeded_limits(text) } else { [] }
 }
 
 // The text may be malformed, or huge, so this reads no number's value.
@@ -71,11 +53,11 @@ fn exceeded_limits(text: Str) -> List<Limit> {
   trimmed = text.trim()
   var rest = trimmed.bytes, number_count = 0, has_large_exponent = false
   while not rest.is_empty() {
-    word = rest[..word_size(rest)]
+    word = rest[..words.size_of_first(rest)]
     rest = rest[max(word.size, 1)..]
-    if not looks_like_number(word) { continue }
+    if not words.looks_like_number(word) { continue }
     number_count += 1
-    if is_exponent_too_large(word) { has_large_exponent = true }
+    if words.has_exponent_beyond(word, Limit.exponent.most) { has_large_exponent = true }
   }
 
   Limit.all.filter(limit => match limit {
@@ -83,20 +65,6 @@ fn exceeded_limits(text: Str) -> List<Limit> {
     :characters => trimmed.char_count() > limit.most
     :exponent => has_large_exponent
   })
-}
-
-fn looks_like_number(word: [u8]) -> Bool {
-  word.first() is some('0'..='9' | '.')
-    or ["inf", "infinity", "nan"].any(name => word.equals_no_case_ascii(name))
-}
-
-fn is_exponent_too_large(word: [u8]) -> Bool {
-  if patterns.has_prefix(word) { return false }  // Its e is a digit.
-  marker = word.find_where(c => c is 'e' | 'E') else return false
-  digits = word[marker + 1..].trim_chars(signs)
-  if digits.is_empty() or not digits.all(c => c.is_digit()) { return false }
-  size = digits.parse_digits(10) else return true  // It doesn't even fit in an Int.
-  size > Limit.exponent.most
 }
 
 // Each of its `read` methods returns the position of the stage that stands for what it read, or
@@ -144,7 +112,7 @@ fn Parser.read_operand(edit self) -> Size? {
 
 fn Parser.read_number(edit self) -> Size? {
   (_, unsigned) = decimals.split_sign(@rest)
-  text = @rest.first_bytes(@rest.size - unsigned.size + word_size(unsigned))
+  text = @rest.first_bytes(@rest.size - unsigned.size + words.size_of_first(unsigned))
   number = try numbers.parse(text)
   @rest = @rest[text.size..]
   @push(:number(text, number))
@@ -170,19 +138,4 @@ fn Parser.eat(edit self, token: Str) -> Bool {
   @rest = @rest[@rest.skip(0, " ")..]
   @rest = @rest.strip_prefix(token) else return false
   true
-}
-
-const signs = ascii_set("+-")
-const word_characters = ascii_set_where(c => c is '0'..='9' | '.' | 'a'..='z' | 'A'..='Z')
-
-// How much of the text's start could be one number with no sign. Only a pattern can end in an e, so
-// a sign after any other e is the exponent's.
-fn word_size(text: [u8]) -> Size {
-  size = text.skip(0, word_characters)
-  if patterns.has_prefix(text) { return size }
-  if text[..size].last() is some('e' | 'E') and text.get(size) is some('+' | '-') {
-    return text.skip(size + 1, word_characters)
-  }
-
-  size
 }
