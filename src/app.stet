@@ -1,10 +1,10 @@
 // The state of the screen.
 import extra/tui { Editor }
-import ./calculation { Limit }
 import ./entries { Entry }
 import ./float { Float }
 import ./inspector { Inspector }
 import ./neighbors { Direction, neighbor }
+import ./refusals { Refusal }
 import ./report { Reading }
 
 // The screen opens on this number, so that there's something to look at.
@@ -21,9 +21,6 @@ pub type App {
   claim @readings == report.readings(@inspector.stored, @inspector.entry)
 
 pub data Draft { editor: Editor, refusal: Refusal? = none }
-
-// A text that breaks no limit was refused for being malformed.
-pub data Refusal { broken_limits: List<Limit> }
 
 pub type Action = enter(Entry) | move_cursor(i8) | flip | step(Direction) | switch_precision
 
@@ -77,7 +74,7 @@ pub fn App.submit_draft(edit self) {
   edit draft = @draft else panic("nothing is being typed")
   text = draft.editor.text()
   entry = entries.parse(text) else {
-    draft.refusal = Refusal { broken_limits: calculation.broken_limits(text) }
+    draft.refusal = refusals.choose(text)
     return
   }
 

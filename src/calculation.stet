@@ -1,6 +1,7 @@
 // Reads a calculation such as 0.1 + 0.2 into its stages.
 import ./arithmetic { Operator }
 import ./decimals
+import ./limits
 import ./numbers { Number }
 import ./words
 
@@ -25,46 +26,15 @@ pub spec fn are_well_formed(stages: [Stage]) -> Bool {
   }
 }
 
-// These keep the unrounded result small enough to write out.
-pub table Limit | most: Size {
-  numbers       | 50
-  characters    | 2_000
-  exponent      | 400
-}
-
 pub fn parse(text: Str) -> Calculation? {
   claim if result is some(parsed) { parsed.text == text.trim() }
 
-  if not exceeded_limits(text).is_empty() { return none }
+  if not limits.exceeded_by(text).is_empty() { return none }
   trimmed = text.trim()
   var parser = Parser { rest: trimmed }
   _ = try parser.read_sum()
   if not parser.rest.is_empty() { return none }
   Calculation { text: trimmed, stages: parser.stages }
-}
-
-// The limits that a refusal of this text names. A lone number has none, even if it's mistyped.
-pub fn broken_limits(text: Str) -> List<Limit> {
-  if words.has_operator_or_parenthesis(text.trim()) { exceeded_limits(text) } else { [] }
-}
-
-// The text may be malformed, or huge, so this reads no number's value.
-fn exceeded_limits(text: Str) -> List<Limit> {
-  trimmed = text.trim()
-  var rest = trimmed.bytes, number_count = 0, has_large_exponent = false
-  while not rest.is_empty() {
-    word = rest[..words.size_of_first(rest)]
-    rest = rest[max(word.size, 1)..]
-    if not words.looks_like_number(word) { continue }
-    number_count += 1
-    if words.has_exponent_beyond(word, Limit.exponent.most) { has_large_exponent = true }
-  }
-
-  Limit.all.filter(limit => match limit {
-    :numbers => number_count > limit.most
-    :characters => trimmed.char_count() > limit.most
-    :exponent => has_large_exponent
-  })
 }
 
 // Each of its `read` methods returns the position of the stage that stands for what it read, or

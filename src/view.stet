@@ -1,7 +1,7 @@
 // What the screen shows, and what each key does.
 import extra/term_ui as ui
 import extra/tui { Editor, Run, Style }
-import ./app { App, Draft, Refusal }
+import ./app { App, Draft }
 import ./bits_panel
 import ./number_input
 import ./readings_panel
@@ -64,7 +64,7 @@ fn number_line(edit app: App) {
 
   if ui.has_changed("draft", draft.editor.text()) { draft.refusal = none }
   if draft.refusal is some(refusal) {
-    ui.text(refusal_message(refusal), style: Style { color: :red })
+    ui.text(" {refusal.message()}", style: Style { color: :red })
   }
 
   if ui.is_pressed(:escape) {
@@ -73,20 +73,6 @@ fn number_line(edit app: App) {
     app.submit_draft()
     if app.draft is none { readings_panel.scroll_to_top() }
   }
-}
-
-fn refusal_message(refusal: Refusal) -> Text {
-  if refusal.broken_limits.is_empty() {
-    return " That isn't a number. Try 0.1, -2.5e-7, 0x3f800000, inf, nan or 0.1+0.2."
-  }
-
-  limits = refusal.broken_limits.map(limit => match limit {
-    :numbers => "{limit.most} numbers"
-    :characters => "{limit.most.with_commas()} characters"
-    :exponent => "exponents from -{limit.most} to {limit.most}"
-  })
-
-  " A calculation may have only {limits.join(" and ")}."
 }
 
 fn handle_keys(edit app: App) {
