@@ -5,7 +5,8 @@ import ./float { Float }
 import ./inspector { Inspector }
 import ./neighbors { Direction, neighbor }
 import ./refusals { Refusal }
-import ./report { Reading }
+import ./report
+import ./wording { Reading }
 
 // The screen opens on this number, so that there's something to look at.
 const first_number = "0.1"

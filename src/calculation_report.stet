@@ -5,7 +5,10 @@ import ./exact
 import ./float { Float }
 import ./fractions
 import ./ratios { Ratio }
-import ./report { Reading, distance_digits, value_digits }
+import ./wording {
+  Reading, above_or_below, digits_or_name, distance_digits, error_line, infinite, nan_error,
+  shows_digits_or_name, value_digits,
+}
 import ./working
 
 // `stored` is the calculation's result, or what the user has edited that into.
@@ -44,22 +47,18 @@ fn unrounded_reading(unrounded: Ratio?) -> Reading {
 fn error_reading(stored: Float, unrounded: Ratio?) -> Reading {
   claim shows_error(result, stored, unrounded)
 
-  label = "Error"
-  wanted = unrounded else return Reading { label, summary: "undefined" }
-  if stored.is_nan() { return Reading { label, summary: report.nan_error } }
-  if not stored.is_finite() { return Reading { label, summary: "infinite" } }
+  wanted = unrounded else return error_line("undefined")
+  if stored.is_nan() { return error_line(nan_error) }
+  if not stored.is_finite() { return error_line(infinite) }
 
   error = exact.ratio_of(stored).minus(wanted)
   if error.is_zero() {
-    return Reading { label, summary: "none: the stored value equals the unrounded result" }
+    return error_line("none: the stored value equals the unrounded result")
   }
 
-  side = if error.is_negative() { "below" } else { "above" }
-  Reading {
-    label,
-    summary: "{error.in_brief(distance_digits)}: the stored value is {side} the unrounded result",
-    digits: error.in_full(),
-  }
+  summary =
+    above_or_below(error.in_brief(distance_digits), error.is_negative(), "the unrounded result")
+  error_line(summary, digits: error.in_full())
 }
 
 fn stage_reading(at: Size, stage: Stage, outcome: Outcome) -> Reading {
@@ -68,7 +67,7 @@ fn stage_reading(at: Size, stage: Stage, outcome: Outcome) -> Reading {
   Reading {
     label: stage_name(at),
     summary: "{stage_text(stage)}: {verdict_text(outcome.verdict)}",
-    digits: report.digits_or_name(outcome.value),
+    digits: digits_or_name(outcome.value),
   }
 }
 
@@ -134,7 +133,7 @@ spec fn shows_stage(reading: Reading, at: Int, stage: Stage, outcome: Outcome) -
 
   reading.label == "#{at + 1}"
     and tells_verdict(reading.summary, what, outcome.verdict)
-    and report.shows_digits_or_name(reading.digits, outcome.value)
+    and shows_digits_or_name(reading.digits, outcome.value)
 }
 
 spec fn tells_verdict(summary: [u8], what: [u8], verdict: Verdict) -> Bool {

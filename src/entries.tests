@@ -1,6 +1,6 @@
 // What the screen says once a lone number or a calculation has been entered.
-import ./report { Reading }
 import ./screens { Screen, decimal_rows, down, up }
+import ./wording { Reading }
 
 const same_value = "none: the stored value is exactly what was typed"
 const other_zero = "none: both are zero, but their signs differ"
@@ -94,7 +94,7 @@ test "a NaN's pattern keeps its payload, and is converted as an edited NaN is" {
   var screen = Screen.after("0xfff4000000000001\r")
   expect screen.bits() == 0xfff4_0000_0000_0001
   expect screen.line("Typed").digits == "signaling NaN, sign bit set"
-  expect screen.line("Error").summary == report.nan_error
+  expect screen.line("Error").summary == wording.nan_error
   screen.press("p")
   expect screen.text.contains("single precision, 0xffa00000 ")
   screen.press("  p")

@@ -1,7 +1,7 @@
 // The panel underneath the bits, which wraps long numbers and scrolls.
 import extra/term_ui as ui
 import extra/tui { Run, Style }
-import ./report { Reading }
+import ./wording { Reading }
 
 const list_name = "readings"
 const label_columns = 13

@@ -1,4 +1,5 @@
 import ./float { Float }
+import ./report
 import ./samples { entry }
 
 type Columns = Size where 12 <= it <= 200

@@ -9,13 +9,10 @@ import ./neighbors { Direction, neighbor }
 import ./numbers { Number }
 import ./numerals { spells }
 import ./patterns
-
-// `summary` is a short line. `digits` is the number in full, of any length. Either may be empty.
-pub data Reading { label: Text, summary: Text = "", digits: Text = "" }
-
-// Enough to tell any double from its neighbors.
-pub const value_digits = 18
-pub const distance_digits = 4
+import ./wording {
+  Reading, above_or_below, digits_or_name, distance_digits, error_line, infinite, nan_error,
+  shows_digits_or_name, value_digits,
+}
 
 pub fn readings(stored: Float, entry: Entry) -> List<Reading> {
   // A calculation's own lines have their claims where they're made.
@@ -82,61 +79,40 @@ fn typed_reading(number: Number) -> Reading {
   Reading { label, digits }
 }
 
-pub fn digits_or_name(value: Float) -> Text {
-  claim shows_digits_or_name(result, value)
-
-  if exact.value_of(value) is some(decimal) { decimal.in_full() } else { value.name() }
-}
-
-const error_label = "Error"
 const no_error = "none: the stored value is exactly what was typed"
 const other_zero = "none: both are zero, but their signs differ"
-pub const nan_error = "undefined: a NaN has no distance from anything"
 
 fn error_reading(stored: Float, number: Number) -> Reading {
   claim result.label == "Error" and shows_error(result.digits, stored, number)
   claim tells_side(result.summary, stored, number)
   claim tells_if_same(result.summary, stored, number)
 
-  if stored.is_nan() { return Reading { label: error_label, summary: nan_error } }
+  if stored.is_nan() { return error_line(nan_error) }
 
   wanted = number.as_decimal() else {
     // An infinity or a NaN was typed, and it stays one in either precision.
     landed = number.stored_in(stored.precision)
-    summary = if landed.is_nan() {
-      nan_error
-    } else if landed == stored {
-      no_error
-    } else {
-      "infinite"
-    }
-
-    return Reading { label: error_label, summary }
+    if landed.is_nan() { return error_line(nan_error) }
+    return error_line(if landed == stored { no_error } else { infinite })
   }
 
-  decimal = exact.value_of(stored) else return Reading { label: error_label, summary: "infinite" }
+  decimal = exact.value_of(stored) else return error_line(infinite)
   finite_error_reading(decimal, wanted)
 }
 
 fn finite_error_reading(stored: BigDecimal, wanted: BigDecimal) -> Reading {
-  error = stored.minus(wanted) else return Reading {
-    label: error_label,
-    summary: "stored - typed, too far apart in size to write as one number",
+  error = stored.minus(wanted) else return error_line(
+    "stored - typed, too far apart in size to write as one number",
     digits: "{stored.in_full()} - ({wanted.in_full()})",
-  }
+  )
 
   if error.digits.is_zero() {
     // Only two zeros can be equal and have different signs.
-    summary = if stored.is_negative == wanted.is_negative { no_error } else { other_zero }
-    return Reading { label: error_label, summary }
+    return error_line(if stored.is_negative == wanted.is_negative { no_error } else { other_zero })
   }
 
-  side = if error.is_negative { "below" } else { "above" }
-  Reading {
-    label: error_label,
-    summary: "{error.in_brief(distance_digits)}: the stored value is {side} what was typed",
-    digits: error.in_full(),
-  }
+  summary = above_or_below(error.in_brief(distance_digits), error.is_negative, "what was typed")
+  error_line(summary, digits: error.in_full())
 }
 
 fn side_readings(stored: Float, direction: Direction) -> List<Reading> {
@@ -156,7 +132,7 @@ fn side_readings(stored: Float, direction: Direction) -> List<Reading> {
 
 fn gap_reading(stored: Float, direction: Direction) -> Reading {
   label = "Gap {direction.name}"
-  gap = exact.gap(stored, direction) else return Reading { label, summary: "infinite" }
+  gap = exact.gap(stored, direction) else return Reading { label, summary: infinite }
   Reading {
     label,
     summary: "{gap.size.in_brief(distance_digits)} = 2^{gap.power_of_two}",
@@ -189,13 +165,6 @@ spec fn shows(digits: [u8], decimal: BigDecimal?) -> Bool {
 
 spec fn shows_value(digits: [u8], value: Float?) -> Bool {
   shows(digits, if value is some(found) { exact.value_of(found) } else { none })
-}
-
-pub spec fn shows_digits_or_name(digits: [u8], value: Float) -> Bool {
-  match exact.value_of(value) {
-    some(decimal) => spells(digits, decimal)
-    none => digits == value.name()
-  }
 }
 
 spec fn shows_error(digits: [u8], stored: Float, number: Number) -> Bool {

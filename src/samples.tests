@@ -5,7 +5,7 @@ import ./entries { Entry }
 import ./float { Float }
 import ./neighbors { Direction }
 import ./numbers { Number }
-import ./report { Reading }
+import ./wording { Reading }
 
 pub fn single(bits: u32) -> Float { Float.from_bits(:single, bits) }
 pub fn double(bits: u64) -> Float { Float.from_bits(:double, bits) }

@@ -1,9 +1,9 @@
 // The program on a screen with no terminal, and the keys that tests press there.
 import extra/term_ui as ui
 import ./app { App }
-import ./report { Reading }
 import ./samples { labeled }
 import ./view
+import ./wording { Reading }
 
 pub const up = "\x1b[A"
 pub const down = "\x1b[B"
