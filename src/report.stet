@@ -1,41 +1,31 @@
-// What's said underneath the bits: the exact value, its distance from what was typed, and its
-// neighbors.
+// What's said underneath the bits: the exact value, the lines about the entry, and the neighbors.
 import ./calculation_report
 import ./decimals { BigDecimal }
 import ./entries { Entry }
 import ./exact
 import ./float { Float }
 import ./neighbors { Direction, neighbor }
-import ./numbers { Number }
+import ./number_report
 import ./numerals { spells }
-import ./patterns
-import ./wording {
-  Reading, above_or_below, digits_or_name, distance_digits, error_line, infinite, nan_error,
-  shows_digits_or_name, value_digits,
-}
+import ./wording { Reading, distance_digits, infinite, value_digits }
 
 pub fn readings(stored: Float, entry: Entry) -> List<Reading> {
-  // A calculation's own lines have their claims where they're made.
-  spec worked = match entry {
-    :lone(_) => []
+  // The lines about the entry have their claims where they're made.
+  spec about_entry = match entry {
+    :lone(number) => number_report.readings(stored, number)
     :calculation(calculation) => calculation_report.readings(stored, calculation)
   }
 
   claim result.map(reading => reading.label)
     == ["Exact value"]
-      + (if entry is :lone(_) { ["Typed", "Error"] } else { worked.map(reading => reading.label) })
+      + about_entry.map(reading => reading.label)
       + ["Next up"]
       + (if neighbor(stored, :up) is none { [] } else { ["Gap up"] })
       + ["Next down"]
       + (if neighbor(stored, :down) is none { [] } else { ["Gap down"] })
-  claim result[1..1 + worked.size] == worked
-  claim every reading in result {
-    worked.has(reading) or has_right_digits(reading, stored, entry)
-  }
-
-  claim every reading in result {
-    worked.has(reading) or has_right_summary(reading, stored, entry)
-  }
+  claim shows_value(result[0].digits, stored)
+  claim result[1..1 + about_entry.size] == about_entry
+  claim every reading in result[1 + about_entry.size..] { shows_neighbor_or_gap(reading, stored) }
 
   [value_reading("Exact value", stored)]
     + entry_readings(stored, entry)
@@ -45,7 +35,7 @@ pub fn readings(stored: Float, entry: Entry) -> List<Reading> {
 
 fn entry_readings(stored: Float, entry: Entry) -> List<Reading> {
   match entry {
-    :lone(number) => [typed_reading(number), error_reading(stored, number)]
+    :lone(number) => number_report.readings(stored, number)
     :calculation(calculation) => calculation_report.readings(stored, calculation)
   }
 }
@@ -61,58 +51,6 @@ fn value_reading(label: Str, value: Float) -> Reading {
   }
 
   Reading { label, summary, digits: decimal.in_full() }
-}
-
-fn typed_reading(number: Number) -> Reading {
-  label = "Typed"
-  digits = match number {
-    :decimal(decimal) => decimal.in_full()
-    :infinity(is_negative) => if is_negative { "-infinity" } else { "infinity" }
-    :nan(is_negative) => if is_negative { "-NaN" } else { "NaN" }
-    :pattern(pattern) => return Reading {
-      label,
-      summary: patterns.in_hex(pattern),
-      digits: digits_or_name(pattern),
-    }
-  }
-
-  Reading { label, digits }
-}
-
-const no_error = "none: the stored value is exactly what was typed"
-const other_zero = "none: both are zero, but their signs differ"
-
-fn error_reading(stored: Float, number: Number) -> Reading {
-  claim result.label == "Error" and shows_error(result.digits, stored, number)
-  claim tells_side(result.summary, stored, number)
-  claim tells_if_same(result.summary, stored, number)
-
-  if stored.is_nan() { return error_line(nan_error) }
-
-  wanted = number.as_decimal() else {
-    // An infinity or a NaN was typed, and it stays one in either precision.
-    landed = number.stored_in(stored.precision)
-    if landed.is_nan() { return error_line(nan_error) }
-    return error_line(if landed == stored { no_error } else { infinite })
-  }
-
-  decimal = exact.value_of(stored) else return error_line(infinite)
-  finite_error_reading(decimal, wanted)
-}
-
-fn finite_error_reading(stored: BigDecimal, wanted: BigDecimal) -> Reading {
-  error = stored.minus(wanted) else return error_line(
-    "stored - typed, too far apart in size to write as one number",
-    digits: "{stored.in_full()} - ({wanted.in_full()})",
-  )
-
-  if error.digits.is_zero() {
-    // Only two zeros can be equal and have different signs.
-    return error_line(if stored.is_negative == wanted.is_negative { no_error } else { other_zero })
-  }
-
-  summary = above_or_below(error.in_brief(distance_digits), error.is_negative, "what was typed")
-  error_line(summary, digits: error.in_full())
 }
 
 fn side_readings(stored: Float, direction: Direction) -> List<Reading> {
@@ -140,22 +78,19 @@ fn gap_reading(stored: Float, direction: Direction) -> Reading {
   }
 }
 
-// Whether a line's digits are exactly the number that its label promises.
-spec fn has_right_digits(reading: Reading, stored: Float, entry: Entry) -> Bool {
+// Whether a line has exactly the number that its label promises.
+spec fn shows_neighbor_or_gap(reading: Reading, stored: Float) -> Bool {
   match reading.label {
-    "Exact value" => shows_value(reading.digits, stored)
-    "Typed" => entry is :lone(number) and match number {
-      :decimal(wanted) => spells(reading.digits, wanted)
-      :pattern(pattern) => shows_digits_or_name(reading.digits, pattern)
-      else => number.is_written(reading.digits.lower_ascii())
-    }
-    "Error" => entry is :lone(number) and shows_error(reading.digits, stored, number)
     "Next up" => shows_value(reading.digits, neighbor(stored, :up))
     "Next down" => shows_value(reading.digits, neighbor(stored, :down))
-    "Gap up" => shows(reading.digits, exact.gap(stored, :up)?.size)
-    "Gap down" => shows(reading.digits, exact.gap(stored, :down)?.size)
+    "Gap up" => shows_gap(reading, exact.gap(stored, :up))
+    "Gap down" => shows_gap(reading, exact.gap(stored, :down))
     else => false
   }
+}
+
+spec fn shows_gap(reading: Reading, gap: exact.Gap?) -> Bool {
+  shows(reading.digits, gap?.size) and tells_power(reading.summary, gap)
 }
 
 // Where there's no number, there are no digits.
@@ -165,68 +100,6 @@ spec fn shows(digits: [u8], decimal: BigDecimal?) -> Bool {
 
 spec fn shows_value(digits: [u8], value: Float?) -> Bool {
   shows(digits, if value is some(found) { exact.value_of(found) } else { none })
-}
-
-spec fn shows_error(digits: [u8], stored: Float, number: Number) -> Bool {
-  (some(decimal), some(wanted)) =
-    (exact.value_of(stored), number.as_decimal()) else return digits == ""
-  match decimal.minus(wanted) {
-    some(error) => if error.digits.value() == 0 { digits == "" } else { spells(digits, error) }
-    none => any left: Text {
-      any right: Text {
-        digits == left + " - (" + right + ")" and spells(left, decimal) and spells(right, wanted)
-      }
-    }
-  }
-}
-
-// Whether a typed pattern is given, the error's line compares the two rightly, and a gap's line
-// gives the right power of two.
-spec fn has_right_summary(reading: Reading, stored: Float, entry: Entry) -> Bool {
-  match reading.label {
-    "Typed" if entry is :lone(:pattern(pattern)) => patterns.is_written(reading.summary, pattern)
-      and reading.summary == reading.summary.lower_ascii()
-    "Error" => entry is :lone(number)
-      and tells_side(reading.summary, stored, number)
-      and tells_if_same(reading.summary, stored, number)
-    "Gap up" => tells_power(reading.summary, exact.gap(stored, :up))
-    "Gap down" => tells_power(reading.summary, exact.gap(stored, :down))
-    else => true
-  }
-}
-
-spec fn tells_side(summary: Str, stored: Float, number: Number) -> Bool {
-  (some(decimal), some(wanted)) = (exact.value_of(stored), number.as_decimal()) else return true
-  error = decimal.minus(wanted) else return true
-  if error.digits.value() == 0 { return summary.starts_with("none: ") }
-  if error.is_negative { return summary.ends_with("is below what was typed") }
-  summary.ends_with("is above what was typed")
-}
-
-spec fn tells_if_same(summary: Str, stored: Float, number: Number) -> Bool {
-  (summary == "none: the stored value is exactly what was typed")
-      == has_same_value_and_sign(stored, number)
-    and (summary == "none: both are zero, but their signs differ")
-      == are_opposite_zeros(stored, number)
-}
-
-spec fn are_opposite_zeros(stored: Float, number: Number) -> Bool {
-  wanted = number.as_decimal() else return false
-  wanted.digits.value() == 0 and stored.kind() == :zero and stored.is_negative != wanted.is_negative
-}
-
-spec fn has_same_value_and_sign(stored: Float, number: Number) -> Bool {
-  if number.as_decimal() is some(wanted) {
-    return stored.is_negative == wanted.is_negative
-      and exact.value_of(stored) is some(decimal)
-      and decimal.is_equal_to(wanted)
-  }
-
-  stored.kind() == :infinity and match number {
-    :infinity(is_negative) => stored.is_negative == is_negative
-    :pattern(pattern) => pattern.kind() == :infinity and stored.is_negative == pattern.is_negative
-    else => false
-  }
 }
 
 spec fn tells_power(summary: Str, gap: exact.Gap?) -> Bool {
