@@ -1,10 +1,9 @@
 // The state of the screen.
-import extra/tui { Editor }
 import ./entries { Entry }
 import ./float { Float }
 import ./inspector { Inspector }
 import ./neighbors { Direction, neighbor }
-import ./refusals { Refusal }
+import ./number_line { NumberLine }
 import ./report
 import ./wording { Reading }
 
@@ -15,19 +14,17 @@ pub type App {
   pub readonly inspector: Inspector,
   // The view runs several times for each key, and a long typed number is slow to write out.
   pub readonly readings: List<Reading>,
-  // A number or a calculation that's being typed. While there is one, it gets the keys.
-  pub draft: Draft? = none,
+  pub number_line: NumberLine,
 }
   // The readings are never out of date.
   claim @readings == report.readings(@inspector.stored, @inspector.entry)
-
-pub data Draft { editor: Editor, refusal: Refusal? = none }
 
 pub type Action = enter(Entry) | move_cursor(i8) | flip | step(Direction) | switch_precision
 
 pub fn App.new() -> App {
   inspector = Inspector.new(entries.parse(first_number) else panic("it's a number"))
-  App { inspector, readings: report.readings(inspector.stored, inspector.entry) }
+  readings = report.readings(inspector.stored, inspector.entry)
+  App { inspector, readings, number_line: NumberLine.new() }
 }
 
 pub fn App.apply(edit self, action: Action) {
@@ -58,13 +55,14 @@ pub fn App.apply(edit self, action: Action) {
   @readings = report.readings(@inspector.stored, @inspector.entry)
 }
 
-// A draft that's refused stays open, to be corrected.
+// Stores what's on the number line, unless that's refused.
 pub fn App.submit_draft(edit self) {
-  claim if old @draft is some(submitted) {
+  claim if old @number_line.draft is some(submitted) {
     match entries.parse(submitted.editor.text()) {
-      some(wanted) =>
-        @draft is none and @inspector.entry == wanted and wanted.lands_on(@inspector.stored)
-      none => @draft is some(kept)
+      some(wanted) => @number_line.draft is none
+        and @inspector.entry == wanted
+        and wanted.lands_on(@inspector.stored)
+      none => @number_line.draft is some(kept)
         and kept.editor.text() == submitted.editor.text()
         and @inspector == old @inspector
     }
@@ -72,13 +70,5 @@ pub fn App.submit_draft(edit self) {
 
   claim @inspector.stored.precision == old @inspector.stored.precision
 
-  edit draft = @draft else panic("nothing is being typed")
-  text = draft.editor.text()
-  entry = entries.parse(text) else {
-    draft.refusal = refusals.choose(text)
-    return
-  }
-
-  @draft = none
-  @apply(:enter(entry))
+  if @number_line.submit() is some(entry) { @apply(:enter(entry)) }
 }

@@ -21,8 +21,8 @@ fn run_on_screen(edit app: App) -> ui.Ending {
   // arrives.
   options = ui.Options { max_paste_bytes: Size.largest() }
   (ending, received) = terminal.full_screen(time_to_stop, screen => with ScreenIo = screen.io() {
-    ui.run(edit app, options, (edit draft, edit provider) => with ui.View = edit provider {
-      view.show(edit draft)
+    ui.run(edit app, options, (edit current_app, edit provider) => with ui.View = edit provider {
+      view.show(edit current_app)
     })
   })
 

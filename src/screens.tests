@@ -67,7 +67,7 @@ pub fn expect_refused(
 ) {
   fresh = Screen.after("", size)
   var screen = Screen.after("{keys}\r", size)
-  expect screen.app.draft.map(draft => draft.editor.text()) == kept
+  expect screen.app.number_line.draft.map(draft => draft.editor.text()) == kept
   expect screen.app.inspector == fresh.app.inspector
 
   [number_row, message_row, title, ..] = screen.text.lines() else panic("there are too few rows")

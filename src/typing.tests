@@ -19,7 +19,7 @@ test "every printable character but a shortcut begins a number" {
 }
 
 test "a shortcut doesn't begin a number" {
-  expect Screen.after("{each(shortcuts)}").app.draft is none
+  expect not Screen.after("{each(shortcuts)}").app.number_line.is_open()
 }
 
 test "shortcuts do nothing while a number is typed, and Esc drops it" {

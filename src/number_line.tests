@@ -1,12 +1,15 @@
+// Compares the line's field with term_ui's own input. typing.tests, pasting.tests and
+// refusals.tests try the whole line, on a screen.
+
 // What the user can tell about a field, once it has been sent some events.
 data Outcome { text: Text, row: Text, cursor: (Int, Int)?, submits: Int, passed_on: List<Event> }
 
 fn outcome_of(events: [Event], is_stock: Bool) -> Outcome {
-  var text = "0.1+0.25 * (7-1e3)", editor = Editor.with_text(text, history: [])
+  var text = "0.1+0.25 * (7-1e3)", draft = Draft { editor: Editor.with_text(text, history: []) }
   var session = ui.Session.new((12, 1)), submits = 0, passed_on = List<Event>()
   for event in events { session.send_event(event) }
   frame = session.render((edit provider) => with ui.View = edit provider {
-    is_submitted = if is_stock { ui.text_input("number", edit text) } else { show(edit editor) }
+    is_submitted = if is_stock { ui.text_input("number", edit text) } else { draft.show_field() }
     if is_submitted { submits += 1 }
     ui.on_event(event => {
       passed_on.push(event)
@@ -14,7 +17,7 @@ fn outcome_of(events: [Event], is_stock: Bool) -> Outcome {
     })
   })
 
-  if not is_stock { text = editor.text() }
+  if not is_stock { text = draft.editor.text() }
   Outcome { text, row: frame.text(), cursor: frame.cursor, submits, passed_on }
 }
 
