@@ -46,8 +46,8 @@ test "a decimal is written the same after it's multiplied and divided" (
   factor: Int,
 ) {
   if factor == 0 { return }
-  (decimal, by) = (decimal("{digits}e{exponent}"), from_decimal(decimal("{factor}")))
-  back = from_decimal(decimal).times(by).divided_by(by) else panic("the factor isn't 0")
-  expect back.in_full() == decimal.in_full()
-  expect back.in_brief(4) == decimal.in_brief(4) and back.in_brief(18) == decimal.in_brief(18)
+  (start, by) = (decimal("{digits}e{exponent}"), from_decimal(decimal("{factor}")))
+  back = from_decimal(start).times(by).divided_by(by) else panic("the factor isn't 0")
+  expect back.in_full() == start.in_full()
+  expect back.in_brief(4) == start.in_brief(4) and back.in_brief(18) == start.in_brief(18)
 }

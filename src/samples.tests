@@ -10,7 +10,7 @@ import ./wording { Reading }
 pub fn single(bits: u32) -> Float { Float.from_bits(:single, bits) }
 pub fn double(bits: u64) -> Float { Float.from_bits(:double, bits) }
 
-pub fn decimal(text: Str) -> BigDecimal { decimals.parse(text) else panic("it isn't a number") }
+pub fn decimal(text: Str) -> BigDecimal { decimals.parse(text) else panic("it isn't a decimal") }
 
 pub fn lone(text: Str) -> Number { numbers.parse(text) else panic("it isn't a lone number") }
 
