@@ -30,7 +30,7 @@ test "a typographic minus or a decimal comma is refused, and not dropped" {
 
 test "a text that begins with a letter is refused whole" {
   text = each("c0000000", "bf800000", "log(2)", "abs(-2)", "e-5", "exp(1)", "sqrt(2)", "Q5")
-  expect_refused(text, text)
+  expect_refused(text, kept: text)
 }
 
 test "a pattern that lacks its 0x can be corrected, Inf is a number, and p is a shortcut" {
